@@ -1,0 +1,25 @@
+# Notes
+
+## Open questions
+SPEC.md is a short brief, so these were decided here.
+
+- **Must one position separate all the candidates?** Yes. For each argument count, a single position
+  has to tell every candidate from every other. `f(string, string)`, `f(string, number)` and
+  `f(number, number)` are rejected together, though any two of them would be accepted.
+- **What is a missing value?** One that's left out, or passed as `undefined`. The two mean the same
+  everywhere, so `undefined` at the end of a call isn't counted as an argument.
+- **Are arguments converted before the overload is chosen?** No. Choosing only looks at the kind of
+  one argument. So the candidates needn't agree on the types before that position, and a call that
+  matches no overload converts nothing.
+- **Are extra arguments ignored, as on the web?** No, the call is refused.
+
+## Rules that must always hold
+1. Overloads that no argument position can distinguish are rejected, with the clashing signatures
+   shown. Overloads that a position can distinguish don't clash.
+2. A call whose arguments are of the kinds that an overload declares goes to that overload, and no
+   call goes to an overload that can't take that many arguments.
+3. Arguments are converted once each, from left to right, stopping at the first failure.
+4. A default is used only for a missing value. It never replaces `null`, `false`, `0`, `""` or a
+   value that fails to convert.
+5. The steps that are executed on a sample call are the steps that are printed, under the same
+   numbers.
