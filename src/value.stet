@@ -1,0 +1,123 @@
+// The untyped values that callers pass, and how they're written in samples and defaults.
+import scan { Scanner }
+import ./tokens
+
+pub type Value =
+  | undefined
+  | null
+  | boolean(Bool)
+  | number(F64)
+  | string(Text)
+  | list(List<Value>)
+  | record(List<Member>)
+  | object(interface: Text)
+
+pub data Member { name: Text, value: Value }
+
+// What a check can learn about a value without converting it or looking inside it.
+pub type Kind = missing | null | boolean | number | string | list | record | object(interface: Text)
+
+pub fn Value.kind(self) -> Kind {
+  match self {
+    :undefined => :missing
+    :null => :null
+    :boolean(_) => :boolean
+    :number(_) => :number
+    :string(_) => :string
+    :list(_) => :list
+    :record(_) => :record
+    :object(interface) => :object(interface)
+  }
+}
+
+// Completes the sentence "The value is …".
+pub fn Kind.phrase(self) -> Text {
+  match self {
+    :missing => "missing"
+    :null => "null"
+    :boolean => "a boolean"
+    :number => "a number"
+    :string => "a string"
+    :list => "a list"
+    :record => "a record"
+    :object(interface) => "an instance of {interface}"
+  }
+}
+
+// Writes the value as `read` reads it.
+pub fn Value.literal(self) -> Text {
+  match self {
+    :undefined => "undefined"
+    :null => "null"
+    :boolean(truth) => "{truth}"
+    :number(number) => "{number}"
+    :string(text) => tokens.quote(text)
+    :list(items) => "[{literals(items)}]"
+    :record(members) => {
+      "\{" + members.map(member => "{member.name}: {member.value.literal()}").join(", ") + "}"
+    }
+    :object(interface) => "new {interface}"
+  }
+}
+
+pub fn literals(values: [Value]) -> Text { values.map(value => value.literal()).join(", ") }
+
+pub fn read(edit input: Scanner) -> Value { read_nested(edit input, 0) }
+
+// Reads values that are separated by commas, and the bracket that closes them.
+pub fn read_until(edit input: Scanner, close: Str, depth: Size = 0) -> List<Value> {
+  var values = List<Value>()
+  while not input.eat_token(close) {
+    values.push(read_nested(edit input, depth))
+    tokens.end_item(edit input, close)
+  }
+
+  values
+}
+
+// `depth` counts the lists and records that the value is inside.
+fn read_nested(edit input: Scanner, depth: Size) -> Value {
+  first = input.skip_to_token()
+  if depth > tokens.max_nesting {
+    fail input.error("this value is nested more than {tokens.max_nesting} deep")
+  }
+
+  if first is some('"') { return :string(tokens.read_string(edit input)) }
+  if first is some('-' | '0'..='9') { return :number(read_number(edit input)) }
+  if input.eat("[") { return :list(read_until(edit input, "]", depth + 1)) }
+  if input.eat("\{") { return :record(read_members(edit input, depth + 1)) }
+
+  start = input.offset()
+  match tokens.read_name(edit input, "a value") {
+    "undefined" => :undefined
+    "null" => :null
+    "true" => :boolean(true)
+    "false" => :boolean(false)
+    "new" => :object(tokens.read_name(edit input, "an interface's name"))
+    else => fail input.error_at(start, "expected a value")
+  }
+}
+
+const number_bytes = ascii_set("0123456789+-.eE")
+
+fn read_number(edit input: Scanner) -> F64 {
+  start = input.offset()
+  input.eat_while(number_bytes).to_float()
+    else fail input.error_at(start, "expected a finite decimal number")
+}
+
+fn read_members(edit input: Scanner, depth: Size) -> List<Member> {
+  var members = List<Member>(), names = Set<Text>()
+  while not input.eat_token("}") {
+    start = input.offset()
+    name = tokens.read_name(edit input, "a member's name")
+    if names.has(name) { fail input.error_at(start, "{name} is given twice") }
+    names.add(name)
+
+    input.expect_token(":")
+    members.push(Member { name, value: read_nested(edit input, depth) })
+    tokens.end_item(edit input, "}")
+  }
+
+  members
+}
