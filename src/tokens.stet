@@ -62,6 +62,6 @@ pub fn quote(text: Str) -> Text {
 // Consumes what follows an item of a list, which is a comma, or else `close` has to be next.
 pub fn end_item(edit input: Scanner, close: Str) {
   if not input.eat_token(",") and not input.rest.starts_with(close) {
-    fail input.error("expected \",\" or \"{close}\"")
+    fail input.error("expected `,` or `{close}`")
   }
 }

@@ -42,7 +42,7 @@ test "a string can't send codes to the terminal" {
 test "a mistake is reported where it is" {
   expect error_in("") == "1: expected a value"
   expect error_in("[nil]") == "2: expected a value"
-  expect error_in("[1 2]") == `4: expected "," or "]"`
+  expect error_in("[1 2]") == "4: expected `,` or `]`"
   expect error_in("1e999") == "1: expected a finite decimal number"
   expect error_in(`["a\"]`) == "2: this string isn't closed"
   expect error_in(`"\q"`) == "1: this string has a bad escape or a control character"
