@@ -1,0 +1,71 @@
+// Choosing among options by the kind of one value. An option is an overload at one argument
+// position, or a member of a union, and is given as the kinds that it takes as they are.
+import ./value { Kind }
+
+// Two options that take the same kind, so that a value of that kind can't tell them apart.
+pub data Overlap { first: Size, second: Size, kind: Kind }
+
+// A value of any of these kinds goes to the option at this index.
+pub data Check { kinds: List<Kind>, option: Size }
+
+pub spec fn are_apart(options: [List<Kind>]) -> Bool {
+  every second in 0..options.size {
+    every first in 0..second {
+      every kind in options[second] { not options[first].has(kind) }
+    }
+  }
+}
+
+pub fn find_overlap(options: [List<Kind>]) -> Overlap? {
+  claim (result is none) == are_apart(options)
+  claim if result is some(overlap) {
+    overlap.first < overlap.second < options.size
+      and options[overlap.first].has(overlap.kind)
+      and options[overlap.second].has(overlap.kind)
+  }
+
+  for second, kinds in options {
+    for first in 0..second {
+      for kind in kinds {
+        if options[first].has(kind) { return Overlap { first, second, kind } }
+      }
+    }
+  }
+
+  none
+}
+
+// These kinds can be converted to one another. One that no option takes goes to the option that
+// takes the earliest of them.
+const primitives: [Kind; 3] = [:string, :number, :boolean]
+
+// Returns a check for each option, and then at most one for the primitives that none takes.
+pub fn checks_for(options: [List<Kind>]) -> List<Check> {
+  claim result.size >= options.size
+  claim every option, kinds in options { result[option] == Check { kinds, option } }
+  claim every check in result { check.option < options.size }
+
+  var checks = List.filled_by(options.size, option => Check { kinds: options[option], option })
+  if fallback(options) is some(check) { checks.push(check) }
+  checks
+}
+
+fn fallback(options: [List<Kind>]) -> Check? {
+  untaken = primitives.filter(kind => option_taking(options, kind) is none)
+  if untaken.is_empty() { return none }
+
+  for kind in primitives {
+    if option_taking(options, kind) is some(option) { return Check { kinds: untaken, option } }
+  }
+
+  none
+}
+
+fn option_taking(options: [List<Kind>], kind: Kind) -> Size? {
+  options.find_where(kinds => kinds.has(kind))
+}
+
+// Returns the index of the first check that a value of this kind passes.
+pub fn first_passed(checks: [Check], kind: Kind) -> Size? {
+  checks.find_where(check => check.kinds.has(kind))
+}
