@@ -1,5 +1,5 @@
 // A draft as its editor wrote it. Each `offset` is a byte offset in the draft's text.
-import ./value { Value }
+import ./value { Kind, Value }
 
 pub data Draft { definitions: Map<Text, Definition> }
 
@@ -27,6 +27,56 @@ pub type Type =
 
 // A reason to reject a draft. Each detail is a line to show under the message.
 pub data Problem { offset: Size, message: Text, details: List<Text> = [] }
+
+// Returns every parameter and every member, in the order of their definitions.
+pub fn Draft.fields(self) -> List<Field> {
+  var fields = List<Field>()
+  for _, definition in @definitions {
+    match definition {
+      :enumeration(_) => {}
+      :record(members) => fields.extend(members)
+      :interface(operations) => for _, overloads in operations {
+        for overload in overloads { fields.extend(overload.parameters) }
+      }
+    }
+  }
+
+  fields
+}
+
+// The name has to be defined, which `validate.name_problems` checks first.
+pub fn Draft.definition(self, name: Str) -> read Definition {
+  @definitions.get(name) else panic("the draft's names have been checked")
+}
+
+// Returns the kinds of value that belong to a type, leaving out those that only convert to it.
+pub fn Draft.kinds_of(self, type: Type) -> List<Kind> {
+  match type {
+    :null => [:null]
+    :boolean => [:boolean]
+    :integer | :number => [:number]
+    :string => [:string]
+    :list(_) => [:list]
+    :union(members) => members.flat_map(member => @kinds_of(member))
+    :named(name) => match @definition(name) {
+      :enumeration(_) => [:string]
+      :record(_) => [:record]
+      :interface(_) => [:object(name)]
+    }
+  }
+}
+
+// Returns this type and all the types that are written inside it, outermost first.
+pub fn Type.parts(self) -> List<Type> {
+  var parts: List<Type> = [self]
+  match self {
+    :list(item) => parts.append(item.parts())
+    :union(members) => for member in members { parts.append(member.parts()) }
+    :null | :boolean | :integer | :number | :string | :named(_) => {}
+  }
+
+  parts
+}
 
 pub fn Type.spelling(self) -> Text {
   match self {

@@ -3,7 +3,7 @@ import cli
 import io
 import scan
 import ./draft { Problem }
-import ./parse
+import ./generate
 
 // Turns a draft's overloaded operations into numbered steps.
 type Command =
@@ -31,10 +31,7 @@ fn describe(problems: [Problem], file: cli.File, text: Str) -> Text {
 
 fn load(file: cli.File) {
   text = io.read_text(file.path())
-  _ = parse.read_draft(text) catch e {
-    problem = Problem { offset: e.offset, message: e.message }
-    fail Rejected { report: describe([problem], file, text) }
-  }
+  generate.check(text) catch e { fail Rejected { report: describe(e.problems, file, text) } }
 }
 
 fn perform(command: Command) -> u8 {
