@@ -25,8 +25,8 @@ pub fn find_overlap(options: [List<Kind>]) -> Overlap? {
   }
 
   for second, kinds in options {
-    for first in 0..second {
-      for kind in kinds {
+    for kind in kinds {
+      for first in 0..second {
         if options[first].has(kind) { return Overlap { first, second, kind } }
       }
     }
@@ -39,13 +39,31 @@ pub fn find_overlap(options: [List<Kind>]) -> Overlap? {
 // takes the earliest of them.
 const primitives: [Kind; 3] = [:string, :number, :boolean]
 
-// Returns a check for each option, and then at most one for the primitives that none takes.
+// Returns a check for each option that takes anything, and then at most one for the primitives
+// that none takes.
 pub fn checks_for(options: [List<Kind>]) -> List<Check> {
-  claim result.size >= options.size
-  claim every option, kinds in options { result[option] == Check { kinds, option } }
-  claim every check in result { check.option < options.size }
+  claim every check in result {
+    check.option < options.size and not options[check.option].is_empty()
+  }
 
-  var checks = List.filled_by(options.size, option => Check { kinds: options[option], option })
+  // A kind that an option takes passes some check, and only checks that lead to such an option.
+  claim every kinds in options {
+    every kind in kinds {
+      any check in result { check.kinds.has(kind) }
+    }
+  }
+
+  claim every check in result {
+    every kind in check.kinds {
+      options[check.option].has(kind) or every kinds in options { not kinds.has(kind) }
+    }
+  }
+
+  var checks = List<Check>()
+  for option, kinds in options {
+    if not kinds.is_empty() { checks.push(Check { kinds, option }) }
+  }
+
   if fallback(options) is some(check) { checks.push(check) }
   checks
 }
