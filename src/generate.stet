@@ -1,5 +1,8 @@
 // Takes a draft from its text through each stage of checking.
-import ./draft { Problem }
+import scan { LineIndex }
+import ./clashes
+import ./dispatch { Shape }
+import ./draft { Draft, Overload, Problem }
 import ./parse
 import ./validate
 
@@ -14,6 +17,28 @@ pub fn check(text: Str) {
   // Each stage relies on the ones before it.
   reject_if_any(validate.name_problems(draft))
   reject_if_any(validate.union_problems(draft))
+
+  lines = LineIndex.new(text)
+  var problems = List<Problem>()
+  for interface, definition in draft.definitions {
+    :interface(declared) = definition else continue
+    for operation, overloads in declared {
+      name = "{interface}.{operation}"
+      shapes = overloads.map(overload => shape_of(overload, draft))
+      plan = dispatch.plan(shapes)
+      problems.append(clashes.problems(name, overloads, shapes, plan.clashes, lines))
+    }
+  }
+
+  reject_if_any(problems)
+}
+
+// The parser has checked that the required parameters come first.
+fn shape_of(overload: Overload, draft: Draft) -> Shape {
+  Shape {
+    parameters: overload.parameters.map(parameter => draft.kinds_of(parameter.type)),
+    required: overload.parameters.count(parameter => parameter.presence is :required),
+  }
 }
 
 fn reject_if_any(problems: [Problem]) {

@@ -26,3 +26,53 @@ test "a union's members have to be of different kinds" {
   expect complaints(`record R { a: list<string> | list<null>; }`)
     == ["a union can't tell list<string> from list<null> when the value is a list"]
 }
+
+test "operations only clash with others of the same name and interface" {
+  expect complaints(`interface A { f(); g(); } interface B { f(); }`) == []
+}
+
+test "a clash leaves out the overloads that aren't at fault" {
+  expect complaints(`interface I { f(a: null, b: I); f(a: null, b: null); f(c: null, d: null); }`)
+    == [
+      "no position tells these overloads of I.f apart in a call with 2 arguments",
+      "overload 2, line 1: f(a: null, b: null)",
+      "overload 3, line 1: f(c: null, d: null)",
+      "overloads 2 and 3 both apply if argument 1 is null",
+      "overloads 2 and 3 both apply if argument 2 is null",
+    ]
+}
+
+test "a pair that clashes at several counts is reported once" {
+  expect complaints(`record R {} record S {} interface I { f(a: R = {}); f(a?: S); }`) == [
+    "no position tells these overloads of I.f apart in a call with 0 arguments",
+    `overload 1, line 1: f(a: R = {})`,
+    "overload 2, line 1: f(a?: S)",
+  ]
+}
+
+test "each clashing pair is reported" {
+  found = complaints(`interface I { f(a: I); f(a: null); f(b: I); f(b: null); }`)
+  expect found.filter(line => line.contains("both")) == [
+    "overloads 1 and 3 both apply if argument 1 is an instance of I",
+    "overloads 2 and 4 both apply if argument 1 is null",
+  ]
+}
+
+test "three overloads clash if no one position separates them all" {
+  draft = """
+    interface I \{
+      f(a: string, b: string);
+      f(a: null, b: null);
+      f(a: string, b: number);
+      f(a: number, b: number);
+    }
+    """
+  expect complaints(draft) == [
+    "no position tells these overloads of I.f apart in a call with 2 arguments",
+    "overload 1, line 2: f(a: string, b: string)",
+    "overload 3, line 4: f(a: string, b: number)",
+    "overload 4, line 5: f(a: number, b: number)",
+    "overloads 1 and 3 both apply if argument 1 is a string",
+    "overloads 3 and 4 both apply if argument 2 is a number",
+  ]
+}

@@ -19,6 +19,19 @@ test "a draft that can't be parsed is rejected with 1" with scenarios {
   })
 }
 
+test "clashing overloads are rejected with 1, and shown" with scenarios {
+  with_draft("interface I \{\n  f(a: integer);\n  f(b: number | null);\n}", () => {
+    stderr = """
+      draft:3:3: no position tells these overloads of I.f apart in a call with 1 argument
+        overload 1, line 2: f(a: integer)
+        overload 2, line 3: f(b: number | null)
+        overloads 1 and 2 both apply if argument 1 is a number
+
+      """
+    expect run_command("check draft") == CommandResult { exit_code: 1, stderr }
+  })
+}
+
 test "a missing file or a wrong command exits with 2" with scenarios {
   with_draft("", () => {
     expect run_command("check x")
