@@ -9,10 +9,8 @@ pub type Value =
   | number(F64)
   | string(Text)
   | list(List<Value>)
-  | record(List<Member>)
+  | record(Map<Text, Value>)
   | object(interface: Text)
-
-pub data Member { name: Text, value: Value }
 
 // What a check can learn about a value without converting it or looking inside it.
 pub type Kind = missing | null | boolean | number | string | list | record | object(interface: Text)
@@ -54,7 +52,7 @@ pub fn Value.literal(self) -> Text {
     :string(text) => tokens.quote(text)
     :list(items) => "[{literals(items)}]"
     :record(members) => {
-      "\{" + members.map(member => "{member.name}: {member.value.literal()}").join(", ") + "}"
+      "\{" + members.map((name, value) => "{name}: {value.literal()}").join(", ") + "}"
     }
     :object(interface) => "new {interface}"
   }
@@ -106,16 +104,15 @@ fn read_number(edit input: Scanner) -> F64 {
     else fail input.error_at(start, "expected a finite decimal number")
 }
 
-fn read_members(edit input: Scanner, depth: Size) -> List<Member> {
-  var members = List<Member>(), names = Set<Text>()
+fn read_members(edit input: Scanner, depth: Size) -> Map<Text, Value> {
+  var members = Map<Text, Value>()
   while not input.eat_token("}") {
     start = input.offset()
     name = tokens.read_name(edit input, "a member's name")
-    if names.has(name) { fail input.error_at(start, "{name} is given twice") }
-    names.add(name)
+    if members.has(name) { fail input.error_at(start, "{name} is given twice") }
 
     input.expect_token(":")
-    members.push(Member { name, value: read_nested(edit input, depth) })
+    members[name] = read_nested(edit input, depth)
     tokens.end_item(edit input, "}")
   }
 
