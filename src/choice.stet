@@ -37,7 +37,7 @@ pub fn find_overlap(options: [List<Kind>]) -> Overlap? {
 
 // These kinds can be converted to one another. One that no option takes goes to the option that
 // takes the earliest of them.
-const primitives: [Kind; 3] = [:string, :number, :boolean]
+pub const primitives: [Kind; 3] = [:string, :number, :boolean]
 
 // Returns a check for each option that takes anything, and then at most one for the primitives
 // that none takes.

@@ -1,0 +1,73 @@
+// Generates the steps that convert a value to each of a draft's types. The prose module prints
+// them and the convert module executes them.
+import ./choice
+import ./draft { Draft, Field, Presence, Type }
+import ./value { Kind }
+
+// The steps for each type, by its spelling. Steps refer to other types in the same way.
+pub type Conversions = Map<Text, List<Step>>
+
+// Each step either fails, or passes a value on to the next.
+pub type Step =
+  | expect_kind(List<Kind>)
+  | expect_word(List<Text>)
+  | expect_safe_integer
+  | number_to_boolean
+  | string_to_boolean
+  | boolean_to_number
+  | string_to_number
+  | boolean_to_string
+  | number_to_string
+  | drop_fraction
+  | convert_items(type: Text)
+  | convert_members(List<Binding>)
+  | convert_by_kind(List<Route>)
+
+// How one parameter or member gets its value.
+pub data Binding { name: Text, type: Text, presence: Presence }
+
+// Sends a value of any of these kinds to one member of a union.
+pub data Route { kinds: List<Kind>, type: Text }
+
+// Up to here, every integer has a 64-bit float of its own.
+pub const max_safe_integer = (1 << 53) - 1
+
+pub fn for_draft(draft: Draft) -> Conversions {
+  var conversions = Conversions()
+  for field in draft.fields() {
+    for type in field.type.parts() {
+      spelling = type.spelling()
+      if not conversions.has(spelling) { conversions[spelling] = steps_for(type, draft) }
+    }
+  }
+
+  conversions
+}
+
+pub fn binding_for(field: Field) -> Binding {
+  Binding { name: field.name, type: field.type.spelling(), presence: field.presence }
+}
+
+fn steps_for(type: Type, draft: Draft) -> List<Step> {
+  expect_primitive = Step.expect_kind(copy choice.primitives[..])
+  match type {
+    :null => [:expect_kind([:null])]
+    :boolean => [expect_primitive, :number_to_boolean, :string_to_boolean]
+    :number => [expect_primitive, :boolean_to_number, :string_to_number]
+    :integer => steps_for(:number, draft) + [:drop_fraction, :expect_safe_integer]
+    :string => [expect_primitive, :boolean_to_string, :number_to_string]
+    :list(item) => [:expect_kind([:list]), :convert_items(item.spelling())]
+    :union(members) => union_steps(members, draft)
+    :named(name) => match draft.definition(name) {
+      :enumeration(words) => steps_for(:string, draft) + [:expect_word(words)]
+      :record(members) => [:expect_kind([:record]), :convert_members(members.map(binding_for))]
+      :interface(_) => [:expect_kind([:object(name)])]
+    }
+  }
+}
+
+fn union_steps(members: [Type], draft: Draft) -> List<Step> {
+  checks = choice.checks_for(members.map(member => draft.kinds_of(member)))
+  routes = checks.map(check => Route { kinds: check.kinds, type: members[check.option].spelling() })
+  [:expect_kind(routes.flat_map(route => route.kinds)), :convert_by_kind(routes)]
+}

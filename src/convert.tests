@@ -1,0 +1,82 @@
+import ./parse
+import ./tokens
+import ./value as values
+
+const definitions = """
+  enum Rule \{ "even", "1" }
+  interface Path \{}
+  record Pen \{ width: number; dash?: list<integer>; color: string | null = "black"; }
+  record Style \{ pen: Pen = \{width: 1}; smooth: boolean = true; }
+  """
+
+// Returns the converted value, or why there's none.
+fn outcome(type: Str, literal: Str) -> Text {
+  draft = parse.read_draft("{definitions} record Subject \{ field: {type}; }")
+  var input = tokens.scanner(literal)
+  value = values.read(edit input)
+  convert(conversion.for_draft(draft), type, value).literal() catch Refusal(refusal) {
+    step = refusal.step else panic("a conversion's refusal has a step")
+    "{step.type} step {step.number}: x{refusal.path}: {refusal.reason}"
+  }
+}
+
+test "primitives convert to one another" {
+  expect ["0", "-0", "2", `""`, `"false"`, "false"].map(literal => outcome("boolean", literal))
+    == ["false", "false", "true", "false", "true", "false"]
+  expect ["true", "false", `"-1.5e1"`, "0.25"].map(literal => outcome("number", literal))
+    == ["1", "0", "-15", "0.25"]
+  expect ["true", "1.50", `"a"`].map(literal => outcome("string", literal))
+    == [`"true"`, `"1.5"`, `"a"`]
+}
+
+test "a string has to spell a number to become one" {
+  literal = each(`""`, `" 1"`, `"1px"`, `"nan"`, `"1e999"`)
+  expect outcome("number", literal) == "number step 3: x: {literal} isn't a finite decimal number"
+}
+
+test "nothing else converts to a primitive" {
+  type = each("boolean", "integer", "number", "string", "Rule")
+  expect outcome(type, each("null", "undefined", "[1]", "\{}", "new Path"))
+    .starts_with("{type} step 1: x: the value is ")
+}
+
+test "an integer loses its fraction, and has to be exact as a float" {
+  expect ["2.9", "-2.9", "-0.5", `"7.5"`].map(literal => outcome("integer", literal))
+    == ["2", "-2", "0", "7"]
+  sign = each("", "-")
+  expect outcome("integer", "{sign}9007199254740991") == "{sign}9007199254740991"
+  expect outcome("integer", "{sign}9007199254740992")
+    == "integer step 5: x: {sign}9007199254740992 is out of range"
+}
+
+test "an enum takes its own strings, and an interface its own instances" {
+  expect outcome("Rule", "1") == `"1"`
+  expect outcome("Rule", `"Even"`) == `Rule step 4: x: "Even" isn't one of the allowed strings`
+  expect outcome("Path", "new Path") == "new Path"
+  expect outcome("Path", "new Pen") == "Path step 1: x: the value is an instance of Pen"
+}
+
+test "a union converts to the member of the value's kind, or else to a primitive one" {
+  expect outcome("list<string | integer | null>", `["1", 1.5, null, true]`)
+    == `["1", 1, null, "true"]`
+  expect outcome("Path | null", "0") == "Path | null step 1: x: the value is a number"
+}
+
+test "a record gets its declared members, in their declared order" {
+  expect outcome("Pen", `{extra: 1, color: 5, width: "2"}`) == `{width: 2, color: "5"}`
+  expect outcome("Pen", `{}`) == "Pen step 2: x.width: a required value is missing"
+}
+
+test "a member's default is used only if it's missing, and is converted too" {
+  expect outcome("Style", each(`{}`, `{pen: undefined, smooth: undefined}`))
+    == `{pen: {width: 1, color: "black"}, smooth: true}`
+  expect outcome("Style", `{pen: {width: 0, color: null}, smooth: false}`)
+    == `{pen: {width: 0, color: null}, smooth: false}`
+  expect outcome("Pen", `{width: 1, color: ""}`) == `{width: 1, color: ""}`
+  expect outcome("Style", `{smooth: null}`) == "boolean step 1: x.smooth: the value is null"
+}
+
+test "the first failure inside a value is the one reported" {
+  expect outcome("list<Style>", `[{}, {smooth: [], pen: {dash: [1, null, "x"], width: 1}}, 3]`)
+    == "integer step 1: x[1].pen.dash[1]: the value is null"
+}
