@@ -1,6 +1,7 @@
 // Takes a draft from its text through each stage of checking.
 import scan { LineIndex }
 import ./clashes
+import ./conversion
 import ./dispatch { Shape }
 import ./draft { Draft, Overload, Problem }
 import ./parse
@@ -18,8 +19,9 @@ pub fn check(text: Str) {
   reject_if_any(validate.name_problems(draft))
   reject_if_any(validate.union_problems(draft))
 
+  conversions = conversion.for_draft(draft)
   lines = LineIndex.new(text)
-  var problems = List<Problem>()
+  var problems = validate.default_problems(draft, conversions)
   for interface, definition in draft.definitions {
     :interface(declared) = definition else continue
     for operation, overloads in declared {

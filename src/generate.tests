@@ -76,3 +76,35 @@ test "three overloads clash if no one position separates them all" {
     "overloads 3 and 4 both apply if argument 2 is a number",
   ]
 }
+
+test "a default may leave a record's own defaults to be filled in" {
+  expect complaints(
+    `record R { a: null = null; b?: R; c: list<R> = []; }`
+      + `interface I { f(r: list<R> = [{}, {a: undefined, b: {}}]); }`
+  ) == []
+}
+
+test "a default has to convert to its type" {
+  expect complaints(`interface I { f(a: string = null); }`)
+    == ["the default for a doesn't convert to string: the value is null"]
+  expect complaints(`interface I { f(a: string = undefined); }`)
+    == ["the default for a doesn't convert to string: the value is missing"]
+  expect complaints(`record R { b: null; } record S { a: R = {}; }`)
+    == ["the default for a doesn't convert to R at a.b: a required value is missing"]
+}
+
+test "a default may not be changed by its conversion" {
+  expect complaints(`interface I { f(a: boolean = "false"); }`)
+    == ["the default for a would change to true when converted to boolean"]
+  expect complaints(`interface I { f(a: list<integer> = [1, 2.5]); }`)
+    == ["the default for a would change to [1, 2] when converted to list<integer>"]
+  expect complaints(`record R { width?: number; } interface I { f(a: R = {widht: 1}); }`)
+    == [`the default for a would change to {} when converted to R`]
+}
+
+test "a default that contains itself is rejected" {
+  expect complaints(each(`record R { a: R = {}; }`, `record R { a: list<R | null> = [{}, {}]; }`))
+    == [
+      "the default for a contains itself, or nests too deeply, once its own defaults are filled in",
+    ]
+}

@@ -1,6 +1,9 @@
-// What can be wrong with the types in a draft that parses.
+// What can be wrong with the types and defaults in a draft that parses.
 import ./choice
-import ./draft { Draft, Problem }
+import ./conversion { Conversions }
+import ./convert
+import ./draft { Draft, Field, Problem }
+import ./value { Value }
 
 pub fn name_problems(draft: Draft) -> List<Problem> {
   var problems = List<Problem>()
@@ -29,4 +32,46 @@ pub fn union_problems(draft: Draft) -> List<Problem> {
   }
 
   problems
+}
+
+// A caller should never be refused because of a default, or get one that differs from what the
+// signature shows, as `flag: boolean = "false"` would.
+pub fn default_problems(draft: Draft, conversions: Conversions) -> List<Problem> {
+  var problems = List<Problem>()
+  for field in draft.fields() {
+    :defaulted(default) = field.presence else continue
+    fault = fault_in_default(field, default, conversions) else continue
+    problems.push(Problem { offset: field.offset, message: "the default for {field.name} {fault}" })
+  }
+
+  problems
+}
+
+fn fault_in_default(field: Field, default: Value, conversions: Conversions) -> Text? {
+  type = field.type.spelling()
+  converted = convert.convert(conversions, type, default) catch failure {
+    return match failure {
+      convert.Refusal(refusal) => {
+        place = if refusal.path.is_empty() { "" } else { " at {field.name}{refusal.path}" }
+        "doesn't convert to {type}{place}: {refusal.reason}"
+      }
+      TooDeep(_) => "contains itself, or nests too deeply, once its own defaults are filled in"
+    }
+  }
+
+  if is_preserved(default, converted) { return none }
+  "would change to {converted.literal()} when converted to {type}"
+}
+
+// Whether all that was written is still there. A record may have gained members from its defaults.
+fn is_preserved(written: Value, converted: Value) -> Bool {
+  match (written, converted) {
+    (:list(before), :list(after)) => every index, item in before {
+      is_preserved(item, after[index])
+    }
+    (:record(before), :record(after)) => before.all((name, member) => {
+      member is :undefined or (after.get(name) is some(kept) and is_preserved(member, kept))
+    })
+    else => written == converted
+  }
 }
