@@ -1,16 +1,17 @@
-// Takes a draft from its text through each stage of checking.
+// Takes a draft from its text through each stage of checking, to the steps for all its operations.
 import scan { LineIndex }
 import ./clashes
 import ./conversion
 import ./dispatch { Shape }
 import ./draft { Draft, Overload, Problem }
 import ./parse
+import ./program { Body, Operation, Program }
 import ./validate
 
 // The problems are in the order of their places in the draft.
 pub data Unsound { problems: List<Problem> }
 
-pub fn check(text: Str) {
+pub fn generate(text: Str) -> Program {
   draft = parse.read_draft(text) catch e {
     fail Unsound { problems: [Problem { offset: e.offset, message: e.message }] }
   }
@@ -22,6 +23,7 @@ pub fn check(text: Str) {
   conversions = conversion.for_draft(draft)
   lines = LineIndex.new(text)
   var problems = validate.default_problems(draft, conversions)
+  var operations = Map<Text, Operation>()
   for interface, definition in draft.definitions {
     :interface(declared) = definition else continue
     for operation, overloads in declared {
@@ -29,10 +31,19 @@ pub fn check(text: Str) {
       shapes = overloads.map(overload => shape_of(overload, draft))
       plan = dispatch.plan(shapes)
       problems.append(clashes.problems(name, overloads, shapes, plan.clashes, lines))
+      operations[name] = Operation { branches: plan.branches, bodies: overloads.map(body_of) }
     }
   }
 
   reject_if_any(problems)
+  Program { operations, conversions }
+}
+
+fn body_of(overload: Overload) -> Body {
+  Body {
+    signature: overload.signature(),
+    bindings: overload.parameters.map(conversion.binding_for),
+  }
 }
 
 // The parser has checked that the required parameters come first.

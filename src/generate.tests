@@ -1,6 +1,6 @@
 // Returns the lines that say why a draft is rejected, or none if it's accepted.
 fn complaints(text: Str) -> List<Text> {
-  check(text) catch e {
+  _ = generate(text) catch e {
     return e.problems.flat_map(problem => [problem.message] + problem.details)
   }
 

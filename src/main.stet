@@ -4,10 +4,13 @@ import io
 import scan
 import ./draft { Problem }
 import ./generate
+import ./program { Program }
+import ./prose
 
 // Turns a draft's overloaded operations into numbered steps.
 type Command =
   | check(draft: cli.File)  // report what's wrong with a draft, if anything
+  | steps(draft: cli.File)  // print the steps for its operations and types
 
 Command is cli.Cli
 
@@ -29,14 +32,15 @@ fn describe(problems: [Problem], file: cli.File, text: Str) -> Text {
   lines.join("\n")
 }
 
-fn load(file: cli.File) {
+fn load(file: cli.File) -> Program {
   text = io.read_text(file.path())
-  generate.check(text) catch e { fail Rejected { report: describe(e.problems, file, text) } }
+  generate.generate(text) catch e { fail Rejected { report: describe(e.problems, file, text) } }
 }
 
 fn perform(command: Command) -> u8 {
   match command {
-    :check(file) => load(file)
+    :check(file) => _ = load(file)
+    :steps(file) => io.write_stdout(prose.write(load(file)))
   }
 
   0

@@ -1,6 +1,9 @@
 // These tests run the real main on a simulated machine.
 import server/scenarios { CommandResult, run_command }
 
+const canvas_draft: [u8] = embed "../examples/canvas.draft"
+const canvas_steps: [u8] = embed "../examples/canvas.steps"
+
 // Runs a test's commands on a machine where the file `draft` holds this text.
 fn with_draft(draft: Str, scene: fn()) {
   scenarios.run(main, autostart: false, files: [("draft", draft)], scene)
@@ -9,6 +12,19 @@ fn with_draft(draft: Str, scene: fn()) {
 test "check says nothing about a sound draft" with scenarios {
   with_draft(`interface I { f(a: string); }`, () => {
     expect run_command("check draft") == CommandResult {}
+  })
+}
+
+test "steps prints the example's steps, which have every kind of sentence" with scenarios {
+  with_draft(canvas_draft.utf8_lossy(), () => {
+    expect run_command("steps draft") == CommandResult { stdout: canvas_steps.utf8_lossy() }
+  })
+}
+
+test "no steps are printed for a draft with a clash" with scenarios {
+  with_draft(`interface I { sound(); f(); f(); }`, () => {
+    result = run_command("steps draft")
+    expect result.exit_code == 1 and result.stdout == ""
   })
 }
 
