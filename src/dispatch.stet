@@ -1,7 +1,7 @@
 // Expands overloads by argument count, and finds the position that tells each count's candidates
 // apart. Overloads and positions are counted from 0 here, and from 1 in what's printed.
 import ./choice { Check, Overlap }
-import ./value { Kind }
+import ./value { Kind, Value }
 
 // All that choosing needs to know about an overload: the kinds of each parameter's type, and how
 // many parameters at the start are required.
@@ -67,4 +67,29 @@ pub fn decide(shapes: [Shape], count: Size) -> Decision {
 fn sole_candidate(shapes: [Shape], count: Size) -> Size? {
   first = try shapes.find_where(shape => shape.takes(count))
   if shapes[first + 1..].any(shape => shape.takes(count)) { none } else { first }
+}
+
+// How far a call got through the branches. `branch` and `check` are the indexes of those that held.
+pub type Selection =
+  | wrong_count
+  | wrong_kind(branch: Size)
+  | selected(overload: Size, branch: Size, check: Size?)
+
+pub fn argument_count(arguments: [Value]) -> Size {
+  last = arguments.find_last_where(argument => argument is not :undefined) else return 0
+  last + 1
+}
+
+// Looks at the kind of at most one argument, and converts none.
+pub fn select(branches: [Branch], arguments: [Value]) -> Selection {
+  count = argument_count(arguments)
+  branch = branches.find_where(each_branch => each_branch.count == count) else return :wrong_count
+  match branches[branch].decision {
+    :only(overload) => :selected(overload, branch, none)
+    :by_argument(position, checks) => {
+      check =
+        choice.first_passed(checks, arguments[position].kind()) else return :wrong_kind(branch)
+      :selected(checks[check].option, branch, check)
+    }
+  }
 }

@@ -43,3 +43,24 @@ test "two optional parameters overlap when they're missing, except in the last p
   expect position_used(shapes, 1) == 0
   expect decide(shapes, 2) fails Clash { .. }
 }
+
+test "only the missing arguments at the end aren't counted" {
+  expect argument_count([]) == 0
+  expect argument_count([:undefined, :undefined]) == 0
+  expect argument_count([:undefined, :null, :undefined]) == 2
+}
+
+test "a call is sent by its count, and then by one argument's kind" {
+  branches = plan([shape([:null, :list]), shape([:null, :string], optional: 1)]).branches
+  expect select(branches, []) == :wrong_count
+  expect select(branches, [:null, :undefined]) == :selected(1, 0, none)
+  expect select(branches, [:null, :list([])]) == :selected(0, 1, 0)
+  expect select(branches, [:null, :number(1.0)]) == :selected(1, 1, 2)
+  expect select(branches, [:null, :null]) == :wrong_kind(1)
+  expect select(branches, [:null, :null, :null]) == :wrong_count
+}
+
+test "a missing argument goes to the overload in which it's optional" {
+  branches = plan([shape([:list, :null]), shape([:string, :null], optional: 2)]).branches
+  expect select(branches, [:undefined, :null]) is :selected(1, _, _)
+}
