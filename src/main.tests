@@ -1,8 +1,10 @@
 // These tests run the real main on a simulated machine.
-import server/scenarios { CommandResult, run_command }
+import server/scenarios { CommandResult, run_command, write_file }
 
 const canvas_draft: [u8] = embed "../examples/canvas.draft"
 const canvas_steps: [u8] = embed "../examples/canvas.steps"
+const canvas_calls: [u8] = embed "../examples/canvas.calls"
+const canvas_results: [u8] = embed "../examples/canvas.results"
 
 // Runs a test's commands on a machine where the file `draft` holds this text.
 fn with_draft(draft: Str, scene: fn()) {
@@ -18,6 +20,41 @@ test "check says nothing about a sound draft" with scenarios {
 test "steps prints the example's steps, which have every kind of sentence" with scenarios {
   with_draft(canvas_draft.utf8_lossy(), () => {
     expect run_command("steps draft") == CommandResult { stdout: canvas_steps.utf8_lossy() }
+  })
+}
+
+test "run traces the example's calls, and exits with 3 as some are refused" with scenarios {
+  with_draft(canvas_draft.utf8_lossy(), () => {
+    write_file("calls", canvas_calls)
+    expect run_command("run draft calls")
+      == CommandResult { exit_code: 3, stdout: canvas_results.utf8_lossy() }
+  })
+}
+
+test "run reads standard input if no file is named" with scenarios {
+  with_draft(`interface I { f(); }`, () => {
+    stdout = """
+      I.f(undefined)
+        1.    count is 0
+        2.    select overload 1, f()
+        4.1.  call overload 1
+
+      """
+    expect run_command("run draft", input: "I.f(\n  undefined,\n);") == CommandResult { stdout }
+    expect run_command("run draft", input: "") == CommandResult {}
+  })
+}
+
+test "a call that can't be read exits with 2, and no results are printed" with scenarios {
+  with_draft(`interface I { f(); }`, () => {
+    expect run_command("run draft", input: "I.f()\n I.g()")
+      == CommandResult { exit_code: 2, stderr: "<stdin>:2:2: the draft has no operation I.g\n" }
+    expect run_command("run draft", input: "I.f(1")
+      == CommandResult { exit_code: 2, stderr: "<stdin>:1:6: expected `,` or `)`\n" }
+
+    write_file("calls", [u8(0xff)])
+    expect run_command("run draft calls")
+      == CommandResult { exit_code: 2, stderr: "calls: the calls aren't UTF-8\n" }
   })
 }
 

@@ -1,0 +1,116 @@
+// Reads sample calls, runs the generated steps on them, and tells what each step did.
+import scan { Scanner }
+import ./arguments
+import ./convert { Refusal, Slot }
+import ./dispatch { Branch }
+import ./program { Operation, Program }
+import ./tokens
+import ./value { Value }
+
+data Call { operation: Text, arguments: List<Value> }
+
+// `text` has a paragraph for each call, and `refused` counts those that ended in a TypeError.
+pub data Report { text: Text, refused: Size }
+
+// The steps that acted on one call, each as its number and what it did.
+data Trace { lines: List<(Text, Text)> = [], is_refused: Bool = false }
+
+// Fails with a scan.ParseError at the first call that can't be read or run.
+pub fn run(generated: Program, text: Str) -> Report {
+  var input = tokens.scanner(text), report = Report { text: "", refused: 0 }
+  while input.skip_to_token() is not none {
+    start = input.offset()
+    call = read_call(edit input)
+    operation = generated.operations.get(call.operation)
+      else fail input.error_at(start, "the draft has no operation {call.operation}")
+    taken = follow(generated, operation, call.arguments) catch TooDeep(_) {
+      fail input.error_at(start, "an argument nests too deeply once its defaults are filled in")
+    }
+
+    if not report.text.is_empty() { report.text.add("\n") }
+    report.text.add("{call.operation}({value.literals(call.arguments)})\n")
+    for (step, action) in taken.lines { report.text.add("  {"{step}.".pad_end(5)} {action}\n") }
+    if taken.is_refused { report.refused += 1 }
+  }
+
+  report
+}
+
+fn read_call(edit input: Scanner) -> Call {
+  interface = tokens.read_name(edit input, "a call, such as Canvas.fill()")
+  input.expect_token(".")
+  operation = tokens.read_name(edit input, "an operation's name")
+  input.expect_token("(")
+  call = Call { operation: "{interface}.{operation}", arguments: value.read_until(edit input, ")") }
+  _ = input.eat_token(";")
+  call
+}
+
+fn Trace.add(edit self, step: Str, action: Str) { @lines.push((step, action)) }
+
+fn Trace.refuse(edit self, step: Str, reason: Str) {
+  @add(step, "TypeError: {reason}")
+  @is_refused = true
+}
+
+fn follow(generated: Program, operation: Operation, given: [Value]) -> Trace {
+  var taken = Trace {}
+  overload = follow_selection(edit taken, operation, given) else return taken
+
+  bindings = operation.bodies[overload].bindings
+  step = operation.body_step(overload)
+  converted = arguments.convert_all(generated.conversions, bindings, given)
+  for position, slot in converted.slots {
+    taken.add(program.substep(step, position), describe_slot(bindings[position].name, slot))
+  }
+
+  next = converted.slots.size
+  if converted.refusal is some(refusal) {
+    taken.refuse(program.substep(step, next), describe_refusal(bindings[next].name, refusal))
+  } else {
+    taken.add(program.substep(step, next), "call overload {overload + 1}")
+  }
+
+  taken
+}
+
+// Returns the overload that was selected, if any.
+fn follow_selection(edit taken: Trace, operation: Operation, given: [Value]) -> Size? {
+  count = dispatch.argument_count(given)
+  taken.add("{program.count_step}", "count is {count}")
+
+  match dispatch.select(operation.branches, given) {
+    :wrong_count => {
+      reason = "no overload takes {count.with_noun("argument", "arguments")}"
+      taken.refuse("{operation.wrong_count_step()}", reason)
+      none
+    }
+    :wrong_kind(branch) => {
+      :by_argument(position, checks) = operation.branches[branch].decision
+        else panic("only a branch with checks can refuse a call")
+      step = program.substep(program.branch_step(branch), checks.size)
+      kind = given[position].kind().phrase()
+      taken.refuse(step, "no overload applies when argument {position + 1} is {kind}")
+      none
+    }
+    :selected(overload, branch, check) => {
+      number = program.branch_step(branch)
+      step = check.map(index => program.substep(number, index)) else "{number}"
+      taken.add(step, "select overload {overload + 1}, {operation.bodies[overload].signature}")
+      overload
+    }
+  }
+}
+
+fn describe_slot(name: Str, slot: Slot) -> Text {
+  match slot {
+    :passed(converted) => "{name} = {converted.literal()}"
+    :defaulted(converted) => "{name} = {converted.literal()} (default)"
+    :left_missing => "{name} is missing"
+  }
+}
+
+fn describe_refusal(name: Str, refusal: Refusal) -> Text {
+  origin = refusal.step.map(step => " (step {step.number} of converting to {step.type})") else ""
+  "{name}{refusal.path}: {refusal.reason}{origin}"
+}
