@@ -29,6 +29,11 @@ pub fn convert(conversions: Conversions, type: Str, take value: Value) -> Value 
 
 // `given` is undefined if the value was left out.
 pub fn convert_field(conversions: Conversions, binding: Binding, given: Value) -> Slot {
+  claim if succeeds { (result is :passed(_)) == (given is not :undefined) }
+  claim if succeeds {
+    (result is :defaulted(_)) == (given is :undefined and binding.presence is :defaulted(_))
+  }
+
   match fill(binding.presence, given) {
     :passed(value) => :passed(convert(conversions, binding.type, value))
     :defaulted(value) => :defaulted(convert(conversions, binding.type, value))
@@ -38,6 +43,17 @@ pub fn convert_field(conversions: Conversions, binding: Binding, given: Value) -
 
 // Decides which value is to be converted, if any.
 fn fill(presence: Presence, given: Value) -> Slot {
+  claim fails == (given is :undefined and presence is :required)
+  claim if given is not :undefined {
+    succeeds and result is :passed(value) and identical(value, given)
+  }
+
+  claim if given is :undefined and presence is :defaulted(default) {
+    succeeds and result is :defaulted(value) and identical(value, default)
+  }
+
+  claim if given is :undefined and presence is :optional { succeeds and result is :left_missing }
+
   if given is not :undefined { return :passed(given) }
 
   match presence {

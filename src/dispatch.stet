@@ -18,11 +18,71 @@ pub data Clash { count: Size, overlaps: List<Overlap> }
 // Each count that some overload takes has either a branch or a clash.
 pub data Plan { branches: List<Branch>, clashes: List<Clash> }
 
+// The claims below are stated in these terms, which share no code with what they describe.
+spec fn is_candidate(shape: Shape, count: Int) -> Bool {
+  shape.required <= count and count <= shape.parameters.size
+}
+
+spec fn expects(shape: Shape, count: Int, position: Int, kind: Kind) -> Bool {
+  is_candidate(shape, count)
+    and 0 <= position < count
+    and (shape.parameters[position].has(kind)
+      or (kind is :missing and position >= shape.required and position != count - 1))
+}
+
+spec fn separates(shapes: [Shape], count: Int, position: Int) -> Bool {
+  every second in 0..shapes.size {
+    every first in 0..second {
+      every kind: Kind {
+        not (expects(shapes[first], count, position, kind)
+          and expects(shapes[second], count, position, kind))
+      }
+    }
+  }
+}
+
+spec fn has_rivals(shapes: [Shape], count: Int) -> Bool {
+  any second in 0..shapes.size {
+    any first in 0..second {
+      is_candidate(shapes[first], count) and is_candidate(shapes[second], count)
+    }
+  }
+}
+
+spec fn is_ambiguous(shapes: [Shape], count: Int) -> Bool {
+  has_rivals(shapes, count)
+    and every position in 0..count { not separates(shapes, count, position) }
+}
+
+// The decision only leads to candidates, and sends each kind to the candidate that expects it.
+spec fn is_faithful(decision: Decision, shapes: [Shape], count: Int) -> Bool {
+  match decision {
+    :only(only) => only < shapes.size
+      and every overload, shape in shapes { is_candidate(shape, count) == (overload == only) }
+    :by_argument(position, checks) => position < count
+      and every check in checks {
+        check.option < shapes.size and is_candidate(shapes[check.option], count)
+      }
+      and every overload, shape in shapes {
+        every kind: Kind {
+          if expects(shape, count, position, kind) { sends(checks, kind, overload) }
+        }
+      }
+  }
+}
+
+spec fn sends(checks: [Check], kind: Kind, overload: Int) -> Bool {
+  (any check in checks { check.kinds.has(kind) }) and every check in checks {
+    if check.kinds.has(kind) { check.option == overload }
+  }
+}
+
 pub fn Shape.takes(self, count: Size) -> Bool { @required <= count <= @parameters.size }
 
 // Returns the kinds that this overload expects at a position, in a call with `count` arguments.
 pub fn Shape.kinds_at(self, count: Size, position: Size) -> List<Kind> {
   require position < count
+  claim every kind: Kind { result.has(kind) == expects(self, count, position, kind) }
 
   if not @takes(count) { return [] }
 
@@ -33,9 +93,30 @@ pub fn Shape.kinds_at(self, count: Size, position: Size) -> List<Kind> {
 }
 
 pub fn plan(shapes: [Shape]) -> Plan {
+  claim every count: Size {
+    result.clashes.any(clash => clash.count == count) == is_ambiguous(shapes, count)
+  }
+
+  claim every branch in result.branches { is_faithful(branch.decision, shapes, branch.count) }
+  claim every count: Size {
+    if (any shape in shapes { is_candidate(shape, count) }) and not is_ambiguous(shapes, count) {
+      result.branches.any(branch => branch.count == count)
+    }
+  }
+
   var branches = List<Branch>(), clashes = List<Clash>()
   longest = shapes.map(shape => shape.parameters.size).max() else 0
   for count in 0..longest + 1 {
+    invariant every clash in clashes { is_ambiguous(shapes, clash.count) }
+    invariant every branch in branches { is_faithful(branch.decision, shapes, branch.count) }
+    invariant every done in 0..count {
+      if is_ambiguous(shapes, done) {
+        clashes.any(clash => clash.count == done)
+      } else if any shape in shapes { is_candidate(shape, done) } {
+        branches.any(branch => branch.count == done)
+      }
+    }
+
     if not shapes.any(shape => shape.takes(count)) { continue }
 
     decision = decide(shapes, count) catch clash {
@@ -51,6 +132,11 @@ pub fn plan(shapes: [Shape]) -> Plan {
 
 // Uses the leftmost position that works, and fails with a Clash if none does.
 pub fn decide(shapes: [Shape], count: Size) -> Decision {
+  require shapes.any(shape => shape.takes(count))
+  claim fails == is_ambiguous(shapes, count)
+  claim if fails Clash(clash) { clash.count == count }
+  claim if succeeds { is_faithful(result, shapes, count) }
+
   if sole_candidate(shapes, count) is some(overload) { return :only(overload) }
 
   var overlaps = List<Overlap>()
@@ -76,6 +162,9 @@ pub type Selection =
   | selected(overload: Size, branch: Size, check: Size?)
 
 pub fn argument_count(arguments: [Value]) -> Size {
+  claim result <= arguments.size and (result == 0 or arguments[result - 1] is not :undefined)
+  claim every position in result..arguments.size { arguments[position] is :undefined }
+
   last = arguments.find_last_where(argument => argument is not :undefined) else return 0
   last + 1
 }
@@ -90,6 +179,30 @@ pub fn select(branches: [Branch], arguments: [Value]) -> Selection {
       check =
         choice.first_passed(checks, arguments[position].kind()) else return :wrong_kind(branch)
       :selected(checks[check].option, branch, check)
+    }
+  }
+}
+
+// Whatever other overloads an editor adds, either the draft is rejected or a call that fits this
+// overload still goes to it.
+pub proof fn a_fitting_call_reaches_its_overload(
+  shapes: [Shape],
+  arguments: [Value],
+  overload: Size,
+) {
+  require overload < shapes.size and plan(shapes).clashes.is_empty()
+  require is_candidate(shapes[overload], argument_count(arguments))
+  require every position in 0..argument_count(arguments) {
+    expects(shapes[overload], argument_count(arguments), position, arguments[position].kind())
+  }
+
+  claim select(plan(shapes).branches, arguments) is :selected(found, _, _) and found == overload
+}
+
+pub proof fn the_selected_overload_takes_the_count(shapes: [Shape], arguments: [Value]) {
+  claim if plan(shapes) returns made {
+    if select(made.branches, arguments) is :selected(found, _, _) {
+      found < shapes.size and is_candidate(shapes[found], argument_count(arguments))
     }
   }
 }
