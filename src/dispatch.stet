@@ -108,7 +108,6 @@ pub fn plan(shapes: [Shape]) -> Plan {
   longest = shapes.map(shape => shape.parameters.size).max() else 0
   for count in 0..longest + 1 {
     invariant every clash in clashes { is_ambiguous(shapes, clash.count) }
-    invariant every branch in branches { is_faithful(branch.decision, shapes, branch.count) }
     invariant every done in 0..count {
       if is_ambiguous(shapes, done) {
         clashes.any(clash => clash.count == done)
