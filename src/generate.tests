@@ -1,3 +1,5 @@
+import ./drafts { SmallOverload }
+
 // Returns the lines that say why a draft is rejected, or none if it's accepted.
 fn complaints(text: Str) -> List<Text> {
   _ = generate(text) catch e {
@@ -107,4 +109,16 @@ test "a default that contains itself is rejected" {
     == [
       "the default for a contains itself, or nests too deeply, once its own defaults are filled in",
     ]
+}
+
+test "a draft is rejected exactly when the model says so" (
+  others: List<SmallOverload>,
+  last: SmallOverload,
+) {
+  overloads = drafts.without_clashes(others) + [last]
+  found = complaints(drafts.draft_text(overloads))
+  expect found.is_empty() == drafts.is_acceptable(overloads)
+
+  // The others get along, so the last has to be among the signatures that are shown.
+  expect found.is_empty() or found.any(line => line.starts_with("overload {overloads.size}, line"))
 }

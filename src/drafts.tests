@@ -1,0 +1,94 @@
+// Small generated drafts of one operation, I.f, for the tests that compare with a model.
+
+const definitions = """
+  enum E \{ "a", "1" }
+  interface A \{}
+  interface B \{}
+  record R \{ n: integer; s: string | null = "d"; r?: R; }
+  """
+
+// `kinds` has a letter for each kind of value in the type, and `sample` is one of its values.
+pub table SmallType | spelling: Str           | kinds: Str | sample: Str {
+  flag              | "boolean"               | "b"        | "true"
+  whole             | "integer"               | "n"        | "3"
+  real              | "number"                | "n"        | "0.5"
+  words             | "string"                | "s"        | `"s"`
+  choice            | "E"                     | "s"        | `"a"`
+  first             | "A"                     | "A"        | "new A"
+  second            | "B | null"              | "B0"       | "null"
+  options           | "R"                     | "r"        | `{n: 1}`
+  items             | "list<number | R>"      | "l"        | `[1, {n: 2}]`
+  mixed             | "boolean | list<E> | A" | "blA"      | `["1"]`
+}
+
+// The parameters from `required` on are optional, and have defaults if `has_defaults` is set.
+pub data SmallOverload { types: Types, required: Position, has_defaults: Bool }
+
+type Types = List<SmallType> where it.size <= 3
+type Position = Int where 0 <= it <= 3
+
+pub fn SmallOverload.counts(self) -> List<Int> {
+  List
+    .filled_by(@types.size + 1, count => count)
+    .filter(count => count >= min(@required, @types.size))
+}
+
+// Returns arguments that fit the first `count` parameters exactly.
+pub fn SmallOverload.samples(self, count: Size) -> List<Text> {
+  @types[..count].map(type => "{type.sample}")
+}
+
+pub fn draft_text(overloads: [SmallOverload]) -> Text {
+  var text = "{definitions}\ninterface I \{\n"
+  for overload in overloads {
+    var parameters = List<Text>()
+    for position, type in overload.types {
+      parameters.push(
+        if position < overload.required {
+          "p{position}: {type.spelling}"
+        } else if overload.has_defaults {
+          "p{position}: {type.spelling} = {type.sample}"
+        } else {
+          "p{position}?: {type.spelling}"
+        }
+      )
+    }
+
+    text.add("  f({parameters.join(", ")});\n")
+  }
+
+  text + "}"
+}
+
+// The model of which drafts are accepted. It calls none of the program's code.
+pub fn is_acceptable(overloads: [SmallOverload]) -> Bool {
+  every count in 0..4 {
+    can_tell_apart(overloads.filter(overload => overload.counts().has(count)), count)
+  }
+}
+
+fn can_tell_apart(candidates: [SmallOverload], count: Int) -> Bool {
+  if candidates.size <= 1 { return true }
+
+  for position in 0..count {
+    var letters = ""
+    for candidate in candidates {
+      letters.add(candidate.types[position].kinds)
+      if position >= candidate.required and position + 1 != count { letters.add("?") }
+    }
+
+    if Set.of(letters.bytes).size == letters.size { return true }
+  }
+
+  false
+}
+
+// Most lists of overloads clash, so this keeps each one that doesn't clash with those kept so far.
+pub fn without_clashes(overloads: [SmallOverload]) -> List<SmallOverload> {
+  var kept = List<SmallOverload>()
+  for overload in overloads {
+    if is_acceptable(kept + [overload]) { kept.push(overload) }
+  }
+
+  kept
+}
