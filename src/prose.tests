@@ -1,0 +1,254 @@
+// A reader follows the printed English on sample calls, as an implementer would, and has to get
+// what the run command gets. It shares only the reading and writing of values with the program.
+import ./drafts { SmallOverload }
+import ./generate
+import ./samples
+import ./value as values { Value }
+
+data Sentence { number: Text, words: Text }
+
+// The sentences under each heading.
+type Pages = Map<Text, List<Sentence>>
+
+// `origin` names the conversion step that threw, in the trace's words.
+data Thrown { origin: Text = "" }
+
+// How a line of the trace has to start and end.
+data Expected { number: Text, start: Text, end: Text = "" }
+
+fn pages_of(printed: Str) -> Pages {
+  var pages = Pages()
+  for paragraph in printed.split_text("\n\n") {
+    lines = paragraph.lines()
+    pages[lines[0]] = lines[1..].map(line => {
+      (number, words) = line.trim().cut_text(". ")
+      Sentence { number, words: words else "" }
+    })
+  }
+
+  pages
+}
+
+fn between(words: Str, before: Str, after: Str) -> Str? {
+  rest = try words.cut_text(before).1
+  if rest.contains(after) { rest.cut_text(after).0 } else { none }
+}
+
+fn phrases(listed: Str) -> List<Text> {
+  listed.replace(" or ", ", ").split_text(", ").map(phrase => "{phrase}")
+}
+
+fn is_one_of(value: Value, listed: Str) -> Bool {
+  phrases(listed).any(phrase => phrase == value.kind().phrase() or phrase == value.literal())
+}
+
+fn parse_value(literal: Str) -> Value {
+  var input = tokens.scanner(literal)
+  values.read(edit input) catch e { panic("{literal}: {e}") }
+}
+
+// Follows "If … is missing, …. Otherwise, let … be … converted to ….".
+fn follow_binding(pages: Pages, words: Str, given: Value) -> Value {
+  (if_missing, some(otherwise)) = words.cut_text(". Otherwise, ") else panic("not a binding")
+  type = between(otherwise, " converted to ", ".") else panic("no type")
+  if given is not :undefined { return follow_conversion(pages, type, given) }
+  if if_missing.ends_with("throw a TypeError") { fail Thrown {} }
+
+  default = between(if_missing, "` be ", " converted to {type}") else return :undefined
+  follow_conversion(pages, type, parse_value(default))
+}
+
+fn follow_conversion(pages: Pages, type: Str, given: Value) -> Value {
+  sentences = pages.get("To convert a value to {type}:") else panic("{type} isn't printed")
+  var value = copy given
+  for sentence in sentences {
+    if sentence.number.contains(".") { continue }
+    if sentence.words == "Return the value." { return value }
+
+    substeps = sentences.filter(other => other.number.starts_with("{sentence.number}."))
+    value = follow_step(pages, sentence.words, substeps, value) catch thrown {
+      if not thrown.origin.is_empty() { fail thrown }
+      fail Thrown { origin: "(step {sentence.number} of converting to {type})" }
+    }
+  }
+
+  panic("the steps for {type} don't return")
+}
+
+fn follow_step(pages: Pages, words: Str, substeps: [Sentence], value: Value) -> Value {
+  if between(words, "Unless the value is ", ", throw a TypeError.") is some(listed) {
+    if not is_one_of(value, listed) { fail Thrown {} }
+    return value
+  }
+
+  if between(words, "If the value is ", ", replace") is some(kind) and not is_one_of(value, kind) {
+    return value
+  }
+
+  if words.contains("as the first of these steps that applies") {
+    for substep in substeps {
+      if is_one_of(value, between(substep.words, "If it is ", ", convert") else "") {
+        return follow_conversion(
+          pages,
+          between(substep.words, "convert it to ", ".") else "",
+          value,
+        )
+      }
+    }
+  }
+
+  match value {
+    :boolean(truth) if words.contains("true with 1") => parse_value(if truth { "1" } else { "0" })
+    :boolean(truth) if words.contains(`with "true" or "false"`) => :string("{truth}")
+    :number(number) if words.contains("false if it is 0") => :boolean(number != 0.0)
+    :number(number) if words.contains("decimal spelling") => :string("{number}")
+    :number(number) if words.starts_with("Round the value toward 0") => :number(number.trunc())
+    :number(number) if between(words, " or above ", ",")?.to_float() is some(limit) => {
+      if number < -limit or number > limit { fail Thrown {} }
+      value
+    }
+    :string(text) if words.contains("false if it is empty") => :boolean(text != "")
+    :string(text) if words.contains("that it spells") =>
+      :number(text.to_float() else fail Thrown {})
+    :list(items) if between(words, "that item converted to ", ".") is some(type) => {
+      :list(items.map(item => follow_conversion(pages, type, item)))
+    }
+    :record(members) if words.contains("a record of only the members") => {
+      var defined = Map<Text, Value>()
+      for substep in substeps {
+        name = between(substep.words, "`", "`") else panic("no name")
+        member = follow_binding(pages, substep.words, members.get(name) else :undefined)
+        if member is not :undefined { defined[name] = member }
+      }
+
+      :record(defined)
+    }
+    else => panic("can't follow {words} for {value.literal()}")
+  }
+}
+
+fn follow_call(pages: Pages, arguments: [Value]) -> List<Expected> {
+  sentences = pages.get("To call I.f:") else panic("I.f isn't printed")
+  var count = arguments.size
+  while count > 0 and arguments[count - 1] is :undefined { count -= 1 }
+
+  var lines: List<Expected> = [Expected { number: sentences[0].number, start: "count is {count}" }]
+  var looked_at: Value? = none
+  for Sentence { number, words } in sentences[1..] {
+    if number.contains(".") and looked_at is none { continue }
+    if words == "Otherwise, throw a TypeError." {
+      return lines + [Expected { number, start: "TypeError" }]
+    }
+
+    applies = if looked_at is some(value) {
+      is_one_of(value, between(words, "If it is ", ", select") else "")
+    } else {
+      words.starts_with("If count is {count},")
+    }
+
+    if not applies { continue }
+
+    if between(words, "look at argument ", ":")?.to_int() is some(position) {
+      looked_at = arguments[position - 1]
+      continue
+    }
+
+    overload = between(words, "select overload ", " and") else panic("no overload")
+    step = between(words, "go to step ", ".") else panic("no step")
+    lines.push(Expected { number, start: "select overload {overload}," })
+    body = sentences.filter(sentence => sentence.number.starts_with("{step}."))
+    return lines + follow_body(pages, body, arguments)
+  }
+
+  panic("no step applies")
+}
+
+fn follow_body(pages: Pages, sentences: [Sentence], arguments: [Value]) -> List<Expected> {
+  var lines = List<Expected>()
+  for Sentence { number, words } in sentences {
+    if between(words, "Call overload ", " with") is some(overload) {
+      return lines + [Expected { number, start: "call overload {overload}" }]
+    }
+
+    position = between(words, "If argument ", " is")?.to_int() else panic("no position")
+    name = between(words, "`", "`") else panic("no name")
+    value = follow_binding(pages, words, arguments.get(position - 1) else :undefined) catch thrown {
+      return lines + [Expected { number, start: "TypeError: {name}", end: thrown.origin }]
+    }
+
+    is_given = arguments.get(position - 1) is some(given) and given is not :undefined
+    outcome = if value is :undefined { "is missing" } else { "= {value.literal()}" }
+    end = if is_given or value is :undefined { outcome } else { "{outcome} (default)" }
+    lines.push(Expected { number, start: "{name} {outcome}", end })
+  }
+
+  panic("the body doesn't call an overload")
+}
+
+const odd_values: List<Text> = [
+  "undefined",
+  "null",
+  "true",
+  "false",
+  "0",
+  "1",
+  "-2.5",
+  "1e300",
+  `""`,
+  `"a"`,
+  `"1.5"`,
+  "new A",
+  "new B",
+  "[]",
+  `[true, "a"]`,
+  `[{n: "2", s: null}, null]`,
+  `{}`,
+  `{s: 0, n: true, r: {n: 1}}`,
+  `{n: 1, s: undefined, r: {s: []}}`,
+]
+
+fn expect_agreement(generated: Program, pages: Pages, literals: [Text]) {
+  call = "I.f({literals.join(", ")})"
+  report = samples.run(generated, call)
+  traced = report.text.lines()
+  expected = follow_call(pages, literals.map(literal => parse_value(literal)))
+
+  expect traced.size == expected.size + 1
+  for index, line in expected {
+    (number, some(action)) = traced[index + 1].trim().cut_text(". ") else panic("no number")
+    expect number == line.number
+    expect action.trim().starts_with(line.start) and action.ends_with(line.end)
+  }
+
+  expect report.refused == expected.count(line => line.start.starts_with("TypeError"))
+}
+
+test "the printed steps convert each value to each type as run does" {
+  overload = SmallOverload { types: [each(drafts.SmallType.all)], required: 1, has_defaults: false }
+  generated = generate.generate(drafts.draft_text([overload]))
+  pages = pages_of(write(generated))
+  for literal in odd_values { expect_agreement(generated, pages, [literal]) }
+}
+
+// Each change replaces one argument of a fitting call, or adds one, and the changes pile up.
+test "the printed steps handle calls as run does" (
+  first: SmallOverload,
+  others: List<SmallOverload>,
+  changes: [(u8, u8); 3],
+) {
+  overloads = drafts.without_clashes([first] + others)
+  generated = generate.generate(drafts.draft_text(overloads))
+  pages = pages_of(write(generated))
+  for overload in overloads {
+    for count in 0..=overload.types.size {
+      var literals = overload.samples(count)
+      expect_agreement(generated, pages, literals)
+      for (place, pick) in changes {
+        position = Int(place) % (literals.size + 1)
+        odd = odd_values[Int(pick) % odd_values.size]
+        if position == literals.size { literals.push(odd) } else { literals[position] = odd }
+        expect_agreement(generated, pages, literals)
+      }
+    }
+  }
+}
