@@ -19,6 +19,7 @@ Command is cli.Cli
 const exit_rejected: u8 = 1
 const exit_unusable: u8 = 2
 const exit_type_error: u8 = 3
+const exit_closed_pipe: u8 = 141
 
 // The draft or the sample calls have problems. `report` has a line or more for each.
 type BadInput { report: Text, exit_code: u8 }
@@ -73,6 +74,7 @@ fn main() -> u8 {
         io.print_error(bad.report)
         bad.exit_code
       }
+      io.Error(e) if e.reason is :closed => exit_closed_pipe
       io.Error(e) => io.report(exit_unusable, "overloads: {e}")
     }
   }

@@ -1,5 +1,5 @@
 // These tests run the real main on a simulated machine.
-import server/scenarios { CommandResult, run_command, write_file }
+import server/scenarios { CommandResult, run_command, start_command, write_file }
 
 const canvas_draft: [u8] = embed "../examples/canvas.draft"
 const canvas_steps: [u8] = embed "../examples/canvas.steps"
@@ -91,5 +91,13 @@ test "a missing file or a wrong command exits with 2" with scenarios {
       == CommandResult { exit_code: 2, stderr: "overloads: \"x\": no such file or folder\n" }
     expect run_command("chekc draft").exit_code == 2
     expect run_command("--help").stdout.contains("usage")
+  })
+}
+
+test "a reader that goes away ends the tool with 141" with scenarios {
+  with_draft("", () => {
+    process = start_command("steps draft")
+    process.close_output()
+    expect process.wait_for_exit(1m) == 141
   })
 }
