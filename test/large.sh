@@ -1,0 +1,41 @@
+#!/bin/sh
+# Runs each command of the built program, $PROGRAM, on inputs far larger than any real draft.
+set -eu
+
+# One operation with 10,000 overloads, which differ only in their second argument.
+overloads() {
+  seq 10000 | sed 's/.*/interface T& {}/'
+  echo 'interface I {'
+  seq 10000 | sed 's/.*/f(a: string, b: T&, c: list<integer> = []);/'
+  echo "$1 }"
+}
+
+overloads '' > many
+"$PROGRAM" steps many > out
+grep -qF '2.10000. If it is an instance of T10000, select overload 10000 and go' out
+
+seq 10000 | sed 's/.*/I.f(1, new T&)/' > calls
+"$PROGRAM" run many calls | sed -n 's/.* call overload //p' > selected
+seq 10000 | cmp - selected
+
+# Only the two overloads at fault are shown.
+overloads 'f(a: string, b: T9999);' > clashing
+code=0
+"$PROGRAM" check clashing 2> err || code=$?
+test "$code" = 1
+test "$(grep -c ', line ' err)" = 2
+grep -qF 'overloads 9999 and 10001 both apply if argument 2 is an instance of T9999' err
+
+# A list of a million items, which fails at the last.
+{ echo 'I.f(1, new T1, ['; seq 999999 | sed 's/$/,/'; echo 'null])'; } > calls
+code=0
+"$PROGRAM" run many < calls > out || code=$?
+test "$code" = 3
+grep -qF 'TypeError: c[999999]: the value is null' out
+
+# A default that contains itself reaches the deepest recursion that there is.
+echo 'record R { next: R = {}; }' > endless
+code=0
+"$PROGRAM" check endless 2> err || code=$?
+test "$code" = 1
+grep -qF 'contains itself' err
