@@ -23,3 +23,17 @@ SPEC.md is a short brief, so these were decided here.
    value that fails to convert.
 5. The steps that are executed on a sample call are the steps that are printed, under the same
    numbers.
+
+## Other rules
+- A draft is checked in stages: syntax, names, unions, and then defaults and clashes together. It
+  gets every problem of the first stage that has any, except that only one syntax error is shown.
+- Overloads that clash at several argument counts are reported once, at the lowest.
+- Overloads are numbered from 1 within their operation, in the order they're written.
+- A default is converted like a passed value, so `= {}` gets the record's own defaults. The draft is
+  rejected if that conversion fails, or changes or drops anything that the default says.
+- A record may contain itself, but a default that does so without end is rejected.
+- Types and values may be written up to 100 levels deep. Conversion, with defaults filled in, may go
+  1,000 deep. Beyond that, a default rejects the draft and a sample call exits with 2.
+- `null` converts only to the type `null`, and never to a primitive or an empty record.
+- If any sample call can't be read or names no operation, no results are printed.
+- A sample may pass an instance of an interface that the draft doesn't define. No type takes it.
