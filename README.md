@@ -54,9 +54,11 @@ Values are written `undefined`, `null`, `true`, `-1.5`, `"text"`, `[1, 2]`, `{wi
 
 ## How an overload is chosen
 
-1. The candidates are the overloads that take the call's number of arguments.
+1. The candidates are the overloads that take the call's number of arguments, not counting missing
+   ones at the end.
 2. If there are several, the leftmost position where no two share a kind decides. An optional
-   parameter also takes a missing value. If there's no such position, the draft is rejected:
+   parameter also takes a missing value, unless it's the last one counted. If there's no such
+   position, the draft is rejected:
 
        $ echo 'interface I { f(a: integer); f(b: number | null); }' > tmp/draft
        $ tmp/overloads check tmp/draft
@@ -83,7 +85,7 @@ Proved, once an overload is selected (src/arguments.stet):
 - An argument gets its default exactly when it's missing and its parameter has one.
 
 Only tested:
-- Parsing, the kinds of each type, and that a clash rejects the draft and shows the right
+- Parsing, the kinds of each type and value, and that a clash rejects the draft and shows the right
   signatures. Which generated drafts are accepted is compared with a model.
 - The values that conversion gives, the order of items and members, and members' defaults.
 - That the printed steps are the ones that run. A test follows the printed English on generated
