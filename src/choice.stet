@@ -39,6 +39,17 @@ pub fn find_overlap(options: [List<Kind>]) -> Overlap? {
 // takes the earliest of them.
 pub const primitives: [Kind; 3] = [:string, :number, :boolean]
 
+spec fn is_taken(options: [List<Kind>], kind: Kind) -> Bool {
+  any kinds in options { kinds.has(kind) }
+}
+
+// The kind that a value is treated as. This spells out the order, so that it checks `primitives`.
+spec fn treated_as(options: [List<Kind>], kind: Kind) -> Kind {
+  if is_taken(options, kind) or kind is not :boolean | :number | :string { return kind }
+  if is_taken(options, :string) { return :string }
+  if is_taken(options, :number) { :number } else { :boolean }
+}
+
 // Returns a check for each option that takes anything, and then at most one for the primitives
 // that none takes.
 pub fn checks_for(options: [List<Kind>]) -> List<Check> {
@@ -46,21 +57,26 @@ pub fn checks_for(options: [List<Kind>]) -> List<Check> {
     check.option < options.size and not options[check.option].is_empty()
   }
 
-  // A kind that an option takes passes some check, and only checks that lead to such an option.
-  claim every kinds in options {
-    every kind in kinds {
+  // A kind passes some check if an option takes what it's treated as, and only passes checks that
+  // lead to such an option.
+  claim every kind: Kind {
+    if is_taken(options, treated_as(options, kind)) {
       any check in result { check.kinds.has(kind) }
     }
   }
 
   claim every check in result {
-    every kind in check.kinds {
-      options[check.option].has(kind) or every kinds in options { not kinds.has(kind) }
-    }
+    every kind in check.kinds { options[check.option].has(treated_as(options, kind)) }
   }
 
   var checks = List<Check>()
   for option, kinds in options {
+    invariant every done in 0..option {
+      every kind in options[done] {
+        any check in checks { check.kinds.has(kind) }
+      }
+    }
+
     if not kinds.is_empty() { checks.push(Check { kinds, option }) }
   }
 
@@ -69,6 +85,11 @@ pub fn checks_for(options: [List<Kind>]) -> List<Check> {
 }
 
 fn fallback(options: [List<Kind>]) -> Check? {
+  claim every kind: Kind {
+    (result is some(check) and check.kinds.has(kind))
+      == (not is_taken(options, kind) and is_taken(options, treated_as(options, kind)))
+  }
+
   untaken = primitives.filter(kind => option_taking(options, kind) is none)
   if untaken.is_empty() { return none }
 

@@ -54,21 +54,49 @@ spec fn is_ambiguous(shapes: [Shape], count: Int) -> Bool {
     and every position in 0..count { not separates(shapes, count, position) }
 }
 
-// The decision only leads to candidates, and sends each kind to the candidate that expects it.
+spec fn is_deciding(shapes: [Shape], count: Int, position: Int) -> Bool {
+  0 <= position < count
+    and separates(shapes, count, position)
+    and every earlier in 0..position { not separates(shapes, count, earlier) }
+}
+
+spec fn is_expected(shapes: [Shape], count: Int, position: Int, kind: Kind) -> Bool {
+  any shape in shapes { expects(shape, count, position, kind) }
+}
+
+// A primitive that no candidate expects is treated as a string, or else a number, or else a
+// boolean.
+spec fn treated_as(shapes: [Shape], count: Int, position: Int, kind: Kind) -> Kind {
+  if kind is not :boolean | :number | :string { return kind }
+  if is_expected(shapes, count, position, kind) { return kind }
+  if is_expected(shapes, count, position, :string) { return :string }
+  if is_expected(shapes, count, position, :number) { :number } else { :boolean }
+}
+
+// The decision only leads to candidates. If there are several, it looks at the leftmost position
+// that separates them, and sends each kind to the candidate that expects it, or else to none.
 spec fn is_faithful(decision: Decision, shapes: [Shape], count: Int) -> Bool {
   match decision {
     :only(only) => only < shapes.size
       and every overload, shape in shapes { is_candidate(shape, count) == (overload == only) }
-    :by_argument(position, checks) => position < count
+    :by_argument(position, checks) => has_rivals(shapes, count)
+      and is_deciding(shapes, count, position)
       and every check in checks {
-        check.option < shapes.size and is_candidate(shapes[check.option], count)
+        check.option < shapes.size
+          and is_candidate(shapes[check.option], count)
+          and every kind in check.kinds { receives(shapes, check.option, count, position, kind) }
       }
-      and every overload, shape in shapes {
+      and every overload in 0..shapes.size {
         every kind: Kind {
-          if expects(shape, count, position, kind) { sends(checks, kind, overload) }
+          if receives(shapes, overload, count, position, kind) { sends(checks, kind, overload) }
         }
       }
   }
+}
+
+spec fn receives(shapes: [Shape], overload: Int, count: Int, position: Int, kind: Kind) -> Bool {
+  0 <= overload < shapes.size
+    and expects(shapes[overload], count, position, treated_as(shapes, count, position, kind))
 }
 
 spec fn sends(checks: [Check], kind: Kind, overload: Int) -> Bool {
@@ -203,5 +231,33 @@ pub proof fn the_selected_overload_takes_the_count(shapes: [Shape], arguments: [
     if select(made.branches, arguments) is :selected(found, _, _) {
       found < shapes.size and is_candidate(shapes[found], argument_count(arguments))
     }
+  }
+}
+
+// This covers calls that fit no overload too: they're selected or refused by one argument alone.
+pub proof fn the_leftmost_separating_position_decides(
+  shapes: [Shape],
+  arguments: [Value],
+  position: Size,
+  overload: Size,
+) {
+  spec count = argument_count(arguments)
+
+  require has_rivals(shapes, count) and is_deciding(shapes, count, position)
+
+  claim if plan(shapes) returns made {
+    (select(made.branches, arguments) is :selected(found, _, _) and found == overload)
+      == receives(shapes, overload, count, position, arguments[position].kind())
+  }
+}
+
+pub proof fn a_sole_candidate_gets_every_call(shapes: [Shape], arguments: [Value], overload: Size) {
+  spec count = argument_count(arguments)
+
+  require overload < shapes.size and is_candidate(shapes[overload], count)
+  require not has_rivals(shapes, count)
+
+  claim if plan(shapes) returns made {
+    select(made.branches, arguments) is :selected(found, _, _) and found == overload
   }
 }
