@@ -68,19 +68,21 @@ pub fn is_acceptable(overloads: [SmallOverload]) -> Bool {
 }
 
 fn can_tell_apart(candidates: [SmallOverload], count: Int) -> Bool {
-  if candidates.size <= 1 { return true }
+  candidates.size <= 1 or separating_position(candidates, count) is not none
+}
 
+fn separating_position(candidates: [SmallOverload], count: Int) -> Int? {
   for position in 0..count {
-    var letters = ""
-    for candidate in candidates {
-      letters.add(candidate.types[position].kinds)
-      if position >= candidate.required and position + 1 != count { letters.add("?") }
-    }
-
-    if Set.of(letters.bytes).size == letters.size { return true }
+    letters = candidates.map(candidate => candidate.letters(count, position)).join("")
+    if Set.of(letters.bytes).size == letters.size { return position }
   }
 
-  false
+  none
+}
+
+fn SmallOverload.letters(self, count: Int, position: Int) -> Text {
+  may_be_missing = position >= @required and position + 1 != count
+  @types[position].kinds + if may_be_missing { "?" } else { "" }
 }
 
 // Most lists of overloads clash, so this keeps each one that doesn't clash with those kept so far.
@@ -91,4 +93,36 @@ pub fn without_clashes(overloads: [SmallOverload]) -> List<SmallOverload> {
   }
 
   kept
+}
+
+// A value of each kind, with its letter.
+pub table SmallValue | literal: Str | letter: Str {
+  missing            | "undefined"  | "?"
+  null               | "null"       | "0"
+  boolean            | "false"      | "b"
+  number             | "1"          | "n"
+  string             | `"1"`        | "s"
+  list               | "[]"         | "l"
+  record             | `{n: 1}`     | "r"
+  first              | "new A"      | "A"
+  second             | "new B"      | "B"
+}
+
+// The model of which overload a call goes to, if any, in a draft that's accepted.
+pub fn selected(overloads: [SmallOverload], arguments: [SmallValue]) -> Size? {
+  var count = arguments.size
+  while count > 0 and arguments[count - 1] is :missing { count -= 1 }
+
+  candidates = overloads.filter(overload => overload.counts().has(count))
+  if candidates.size <= 1 { return overloads.find(try candidates.first()) }
+
+  position = separating_position(candidates, count) else panic("the draft is accepted")
+  letter = arguments[position].letter
+  for wanted in (if "bns".contains(letter) { "{letter}snb" } else { "{letter}" }).bytes {
+    for candidate in candidates {
+      if candidate.letters(count, position).has(wanted) { return overloads.find(candidate) }
+    }
+  }
+
+  none
 }

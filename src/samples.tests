@@ -1,4 +1,4 @@
-import ./drafts { SmallOverload }
+import ./drafts { SmallOverload, SmallType, SmallValue }
 import ./generate
 
 test "a call that fits an overload is made to it" (generated: List<SmallOverload>) {
@@ -9,6 +9,38 @@ test "a call that fits an overload is made to it" (generated: List<SmallOverload
       report = run(steps, "I.f({overload.samples(count).join(", ")})")
       expect report.refused == 0 and report.text.ends_with("call overload {index + 1}\n")
     }
+  }
+}
+
+fn expect_selection(steps: Program, overloads: [SmallOverload], given: [SmallValue]) {
+  trace = run(steps, "I.f({given.map(argument => "{argument.literal}").join(", ")})").text
+  number = trace.cut_text("select overload ").1?.cut(',').0.to_int()
+  expect number == drafts.selected(overloads, given).map(index => index + 1)
+}
+
+test "any call is sent where the model sends it" (
+  first: SmallOverload,
+  others: List<SmallOverload>,
+  calls: [[SmallValue; 4]; 8],
+) {
+  overloads = drafts.without_clashes([first] + others)
+  steps = generate.generate(drafts.draft_text(overloads))
+  for call in calls {
+    for count in 0..=call.size { expect_selection(steps, overloads, call[..count]) }
+  }
+}
+
+test "each kind of value is sent where the model sends it, between any two types" {
+  first = each(SmallType.all)
+  for second in SmallType.all {
+    overloads = drafts.without_clashes([first, second].map(type => SmallOverload {
+      types: [type, :flag],
+      required: if type == first { 0 } else { 2 },
+      has_defaults: false,
+    }))
+
+    steps = generate.generate(drafts.draft_text(overloads))
+    for given in SmallValue.all { expect_selection(steps, overloads, [given, :boolean]) }
   }
 }
 
