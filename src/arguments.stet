@@ -53,5 +53,5 @@ fn convert_at(
 ) -> Slot {
   require position < bindings.size
 
-  convert.convert_field(conversions, bindings[position], arguments.get(position) else :undefined)
+  convert.convert_argument(conversions, bindings[position], arguments.get(position) else :undefined)
 }

@@ -80,3 +80,12 @@ test "the first failure inside a value is the one reported" {
   expect outcome("list<Style>", `[{}, {smooth: [], pen: {dash: [1, null, "x"], width: 1}}, 3]`)
     == "integer step 1: x[1].pen.dash[1]: the value is null"
 }
+
+test "a conversion may go 1,000 deep, and no deeper" {
+  var text = "record D1000 \{}"
+  for level in 0..1000 { text.add("record D{level} \{ a: D{level + 1} = \{}; }") }
+  conversions = conversion.for_draft(parse.read_draft("{text} record Subject \{ field: D0; }"))
+
+  expect convert(conversions, "D1", :record(Map())) succeeds
+  expect convert(conversions, "D0", :record(Map())) fails TooDeep {}
+}
