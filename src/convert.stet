@@ -15,6 +15,38 @@ pub type Slot = passed(Value) | defaulted(Value) | left_missing
 // Values nest less deeply than this, but a default that contains itself has no end.
 const depth_limit = 1000
 
+// The claims below are stated in these terms. Those about a parameter or a member take what was
+// `given` for it, which is undefined if it was left out.
+pub spec fn has_source(binding: Binding, given: Value) -> Bool {
+  given is not :undefined or binding.presence is :defaulted(_)
+}
+
+// The value that's due to be converted. It's the default only if the value is missing.
+pub spec fn source(binding: Binding, given: Value) -> Value {
+  if given is :undefined and binding.presence is :defaulted(default) { default } else { given }
+}
+
+pub spec fn is_due(binding: Binding, given: Value, type: Str, value: Value) -> Bool {
+  has_source(binding, given) and type == binding.type and identical(value, source(binding, given))
+}
+
+pub spec fn is_right_sort(slot: Slot, binding: Binding, given: Value) -> Bool {
+  match slot {
+    :passed(_) => given is not :undefined
+    :defaulted(_) => given is :undefined and binding.presence is :defaulted(_)
+    :left_missing => given is :undefined and binding.presence is :optional
+  }
+}
+
+// How many conversions have ended so far at this depth.
+pub spec fn converted_at(depth: Size) -> Int { convert_value(depth: depth).calls.size }
+
+spec fn stays_within(depth: Size) -> Bool {
+  every outer: Size {
+    if outer < depth { converted_at(outer) == 0 }
+  }
+}
+
 pub fn convert(conversions: Conversions, type: Str, take value: Value) -> Value {
   convert_value(conversions, type, value, 0)
 }
@@ -27,6 +59,10 @@ pub fn convert_argument(conversions: Conversions, binding: Binding, given: Value
 // `depth` counts the conversions that this one is part of. It's a parameter, and not a `max_depth`,
 // so that claims can tell the conversion of a value from those of its parts.
 fn convert_value(conversions: Conversions, type: Str, take value: Value, depth: Size) -> Value {
+  claim before convert_value(_, _, _, inner) { inner > depth }
+  claim stays_within(depth) and converted_at(depth) == 0
+  claim if succeeds { convert_value never failed }
+
   if depth >= depth_limit { fail TooDeep {} }
 
   steps = conversions.get(type) else panic("every type in the draft has its steps")
@@ -42,10 +78,29 @@ fn convert_value(conversions: Conversions, type: Str, take value: Value, depth: 
 
 // `given` is undefined if the value was left out.
 fn convert_field(conversions: Conversions, binding: Binding, given: Value, depth: Size) -> Slot {
-  claim if succeeds { (result is :passed(_)) == (given is not :undefined) }
-  claim if succeeds {
-    (result is :defaulted(_)) == (given is :undefined and binding.presence is :defaulted(_))
+  claim if succeeds { is_right_sort(result, binding, given) }
+  claim if succeeds and result is :passed(value) | :defaulted(value) {
+    convert_value(conversions, binding.type, source(binding, given), depth) returns converted
+      and identical(value, converted)
   }
+
+  claim if fails and not has_source(binding, given) { binding.presence is :required }
+  claim if fails Refusal(refusal) and has_source(binding, given) {
+    convert_value(conversions, binding.type, source(binding, given), depth) fails Refusal(cause)
+      and cause == refusal
+  }
+
+  // The value or the default is converted once, and nothing else is.
+  spec due = if has_source(binding, given) { 1 } else { 0 }
+  claim if succeeds { converted_at(depth) == due }
+  claim if fails { converted_at(depth) == due }
+  claim before convert_value(_, type, value, inner) {
+    inner > depth
+      or (inner == depth and converted_at(depth) == 0 and is_due(binding, given, type, value))
+  }
+
+  claim stays_within(depth)
+  claim if succeeds { convert_value never failed }
 
   match fill(binding.presence, given) {
     :passed(value) => :passed(convert_value(conversions, binding.type, value, depth))
@@ -77,6 +132,10 @@ fn fill(presence: Presence, given: Value) -> Slot {
 }
 
 fn execute(conversions: Conversions, step: Step, take value: Value, depth: Size) -> Value {
+  claim before convert_value(_, _, _, inner) { inner >= depth }
+  claim stays_within(depth)
+  claim if succeeds { convert_value never failed }
+
   match (step, value) {
     (:expect_kind(kinds), _) if not kinds.has(value.kind()) => {
       fail Refusal { reason: "the value is {value.kind().phrase()}" }
@@ -108,6 +167,10 @@ fn execute(conversions: Conversions, step: Step, take value: Value, depth: Size)
 }
 
 fn convert_items(conversions: Conversions, type: Str, items: [Value], depth: Size) -> List<Value> {
+  claim before convert_value(_, _, _, inner) { inner >= depth }
+  claim stays_within(depth)
+  claim if succeeds { convert_value never failed }
+
   var converted = List<Value>()
   for index, item in items {
     converted.push(convert_value(conversions, type, item, depth) catch Refusal(refusal) {
@@ -124,6 +187,10 @@ fn convert_members(
   members: Map<Text, Value>,
   depth: Size,
 ) -> Map<Text, Value> {
+  claim before convert_value(_, _, _, inner) { inner >= depth }
+  claim stays_within(depth)
+  claim if succeeds { convert_value never failed }
+
   var converted = Map<Text, Value>()
   for binding in bindings {
     given = members.get(binding.name) else :undefined
