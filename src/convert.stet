@@ -85,6 +85,10 @@ fn convert_field(conversions: Conversions, binding: Binding, given: Value, depth
   }
 
   claim if fails and not has_source(binding, given) { binding.presence is :required }
+  claim if fails {
+    has_source(binding, given) == (convert_value(depth: depth) failed _)
+  }
+
   claim if fails Refusal(refusal) and has_source(binding, given) {
     convert_value(conversions, binding.type, source(binding, given), depth) fails Refusal(cause)
       and cause == refusal
@@ -167,12 +171,42 @@ fn execute(conversions: Conversions, step: Step, take value: Value, depth: Size)
 }
 
 fn convert_items(conversions: Conversions, type: Str, items: [Value], depth: Size) -> List<Value> {
-  claim before convert_value(_, _, _, inner) { inner >= depth }
+  // The items are converted once each, from first to last, stopping at the first failure.
+  claim before convert_value(_, to, value, inner) {
+    index = converted_at(depth)
+    inner > depth
+      or (inner == depth
+        and convert_value(depth: depth) never failed
+        and index < items.size
+        and to == type
+        and identical(value, items[index]))
+  }
+
+  claim if succeeds { converted_at(depth) == result.size == items.size }
+  claim if succeeds {
+    every index, item in items {
+      convert_value(conversions, type, item, depth) returns value
+        and identical(value, result[index])
+    }
+  }
+
+  // The refusal is that of the last item that was tried.
+  claim if fails Refusal(refusal) {
+    index = converted_at(depth) - 1
+    0 <= index < items.size
+      and convert_value(conversions, type, items[index], depth) fails Refusal(cause)
+      and refusal == Refusal { ..cause, path: "[{index}]{cause.path}" }
+  }
+
   claim stays_within(depth)
   claim if succeeds { convert_value never failed }
 
   var converted = List<Value>()
   for index, item in items {
+    invariant converted_at(depth) == index
+    invariant stays_within(depth)
+    invariant convert_value never failed
+
     converted.push(convert_value(conversions, type, item, depth) catch Refusal(refusal) {
       fail Refusal { ..refusal, path: "[{index}]{refusal.path}" }
     })
@@ -181,18 +215,114 @@ fn convert_items(conversions: Conversions, type: Str, items: [Value], depth: Siz
   converted
 }
 
+spec fn member(members: Map<Text, Value>, binding: Binding) -> Value {
+  members.get(binding.name) else :undefined
+}
+
+// The declared members that have a value or a default to convert, in their declared order.
+spec fn members_due(bindings: [Binding], members: Map<Text, Value>) -> [Binding] {
+  bindings.filter(binding => has_source(binding, member(members, binding)))
+}
+
+// The parser refuses a record that declares a name twice.
+spec fn has_distinct_names(bindings: [Binding]) -> Bool {
+  every second in 0..bindings.size {
+    every first in 0..second { bindings[first].name != bindings[second].name }
+  }
+}
+
 fn convert_members(
   conversions: Conversions,
   bindings: [Binding],
   members: Map<Text, Value>,
   depth: Size,
 ) -> Map<Text, Value> {
-  claim before convert_value(_, _, _, inner) { inner >= depth }
+  spec due = members_due(bindings, members)
+
+  // The members are converted once each, in their declared order, stopping at the first failure.
+  claim before convert_value(_, type, value, inner) {
+    index = converted_at(depth)
+    inner > depth
+      or (inner == depth
+        and convert_value(depth: depth) never failed
+        and index < due.size
+        and is_due(due[index], member(members, due[index]), type, value))
+  }
+
+  claim if succeeds { converted_at(depth) == due.size }
+
+  // The result has just those members, each from its own value, or its default if that's missing.
+  claim if succeeds and has_distinct_names(bindings) {
+    result.keys() == due.map(binding => binding.name)
+  }
+
+  claim if succeeds and has_distinct_names(bindings) {
+    every binding in bindings {
+      given = member(members, binding)
+      if has_source(binding, given) {
+        convert_value(conversions, binding.type, source(binding, given), depth) returns value
+          and result.get(binding.name) is some(kept)
+          and identical(value, kept)
+      } else {
+        binding.presence is :optional
+      }
+    }
+  }
+
+  // The refusal is that of the last member that was converted, or else the next one is required.
+  claim if fails Refusal(refusal) and convert_value(depth: depth) failed _ {
+    last = due[converted_at(depth) - 1]
+    value = source(last, member(members, last))
+    convert_value(conversions, last.type, value, depth) fails Refusal(cause)
+      and refusal == Refusal { ..cause, path: ".{last.name}{cause.path}" }
+  }
+
+  claim if fails and convert_value(depth: depth) never failed {
+    any at, binding in bindings {
+      binding.presence is :required
+        and member(members, binding) is :undefined
+        and converted_at(depth) == members_due(bindings[..at], members).size
+    }
+  }
+
+  // Nothing is converted after a required member that's missing.
+  claim if fails {
+    every at, binding in bindings {
+      if binding.presence is :required and member(members, binding) is :undefined {
+        converted_at(depth) <= members_due(bindings[..at], members).size
+      }
+    }
+  }
+
   claim stays_within(depth)
   claim if succeeds { convert_value never failed }
 
   var converted = Map<Text, Value>()
-  for binding in bindings {
+  for at, binding in bindings {
+    invariant converted_at(depth) == members_due(bindings[..at], members).size
+    invariant stays_within(depth)
+    invariant convert_value never failed
+    invariant if has_distinct_names(bindings) {
+      converted.keys() == members_due(bindings[..at], members).map(done => done.name)
+    }
+
+    invariant every done in 0..at {
+      has_source(bindings[done], member(members, bindings[done]))
+        or bindings[done].presence is :optional
+    }
+
+    prove every later in at + 1..bindings.size + 1 {
+      members_due(bindings[..at + 1], members).size <= members_due(bindings[..later], members).size
+    }
+
+    prove members_due(bindings[..at + 1], members).size
+      == members_due(bindings[..at], members).size
+        + if has_source(binding, member(members, binding)) { 1 } else { 0 }
+
+    prove if has_source(binding, member(members, binding)) {
+      identical(members_due(bindings, members)[members_due(bindings[..at], members).size], binding)
+    }
+
     given = members.get(binding.name) else :undefined
     slot = convert_field(conversions, binding, given, depth) catch Refusal(refusal) {
       fail Refusal { ..refusal, path: ".{binding.name}{refusal.path}" }
@@ -200,6 +330,9 @@ fn convert_members(
 
     if slot is :passed(value) | :defaulted(value) { converted[binding.name] = value }
   }
+
+  prove identical(bindings[..bindings.size], bindings)
+  prove identical(members_due(bindings[..bindings.size], members), members_due(bindings, members))
 
   converted
 }
