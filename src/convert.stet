@@ -41,9 +41,12 @@ pub spec fn is_right_sort(slot: Slot, binding: Binding, given: Value) -> Bool {
 // How many conversions have ended so far at this depth.
 pub spec fn converted_at(depth: Size) -> Int { convert_value(depth: depth).calls.size }
 
+spec fn executed_at(depth: Size) -> Int { execute(depth: depth).calls.size }
+
+// The work at one depth adds nothing to the counts of the conversions that it's part of.
 spec fn stays_within(depth: Size) -> Bool {
   every outer: Size {
-    if outer < depth { converted_at(outer) == 0 }
+    (outer >= depth or converted_at(outer) == 0) and (outer > depth or executed_at(outer) == 0)
   }
 }
 
@@ -59,6 +62,11 @@ pub fn convert_argument(conversions: Conversions, binding: Binding, given: Value
 // `depth` counts the conversions that this one is part of. It's a parameter, and not a `max_depth`,
 // so that claims can tell the conversion of a value from those of its parts.
 fn convert_value(conversions: Conversions, type: Str, take value: Value, depth: Size) -> Value {
+  // With the claims on `execute`, this rules out converting a list's or a record's parts twice.
+  claim if succeeds {
+    conversions.get(type) is some(all) and executed_at(depth + 1) == all.size
+  }
+
   claim before convert_value(_, _, _, inner) { inner > depth }
   claim stays_within(depth) and converted_at(depth) == 0
   claim if succeeds { convert_value never failed }
@@ -135,7 +143,30 @@ fn fill(presence: Presence, given: Value) -> Slot {
   }
 }
 
+// How many conversions a step has to make.
+spec fn parts_due(step: Step, value: Value) -> Int {
+  match (step, value) {
+    (:convert_items(_), :list(items)) => items.size
+    (:convert_members(bindings), :record(members)) => members_due(bindings, members).size
+    (:convert_by_kind(_), _) => 1
+    else => 0
+  }
+}
+
 fn execute(conversions: Conversions, step: Step, take value: Value, depth: Size) -> Value {
+  claim if succeeds { converted_at(depth) == parts_due(step, value) }
+  claim if succeeds and step is :convert_items(type) and value is :list(items) {
+    convert_items(conversions, type, items, depth) returns converted
+      and result is :list(found)
+      and identical(found, converted)
+  }
+
+  claim if succeeds and step is :convert_members(bindings) and value is :record(members) {
+    convert_members(conversions, bindings, members, depth) returns converted
+      and result is :record(found)
+      and identical(found, converted)
+  }
+
   claim before convert_value(_, _, _, inner) { inner >= depth }
   claim stays_within(depth)
   claim if succeeds { convert_value never failed }

@@ -54,6 +54,21 @@ fn Trace.refuse(edit self, step: Str, reason: Str) {
 }
 
 fn follow(generated: Program, operation: Operation, given: [Value]) -> Trace {
+  // The call's own arguments are converted, once, for the overload that was selected, if one was.
+  claim arguments.convert_all.calls.size <= 1
+  claim never uses convert.convert_value except [arguments.convert_all]
+  claim before arguments.convert_all(conversions, bindings, values) {
+    dispatch.select(operation.branches, given) is :selected(overload, _, _)
+      and overload < operation.bodies.size
+      and identical(bindings, operation.bodies[overload].bindings[..])
+      and identical(values, given)
+      and identical(conversions, generated.conversions)
+  }
+
+  claim if succeeds and dispatch.select(operation.branches, given) is :selected(_, _, _) {
+    arguments.convert_all called
+  }
+
   var taken = Trace {}
   overload = follow_selection(edit taken, operation, given) else return taken
 
