@@ -1,6 +1,6 @@
 // Expands overloads by argument count, and finds the position that tells each count's candidates
 // apart. Overloads and positions are counted from 0 here, and from 1 in what's printed.
-import ./choice { Check, Overlap }
+import ./choice { Check }
 import ./value { Kind, Value }
 
 // All that choosing needs to know about an overload: the kinds of each parameter's type, and how
@@ -12,8 +12,8 @@ pub data Branch { count: Size, decision: Decision }
 
 pub type Decision = only(overload: Size) | by_argument(position: Size, checks: List<Check>)
 
-// No position separates the candidates for this count. `overlaps` has a reason for each position.
-pub data Clash { count: Size, overlaps: List<Overlap> }
+// No position separates the candidates for this count.
+pub data Clash { count: Size }
 
 // Each count that some overload takes has either a branch or a clash.
 pub data Plan { branches: List<Branch>, clashes: List<Clash> }
@@ -166,15 +166,14 @@ pub fn decide(shapes: [Shape], count: Size) -> Decision {
 
   if sole_candidate(shapes, count) is some(overload) { return :only(overload) }
 
-  var overlaps = List<Overlap>()
   for position in 0..count {
     options = shapes.map(shape => shape.kinds_at(count, position))
-    overlap =
-      choice.find_overlap(options) else return :by_argument(position, choice.checks_for(options))
-    overlaps.push(overlap)
+    if choice.find_overlap(options) is none {
+      return :by_argument(position, choice.checks_for(options))
+    }
   }
 
-  fail Clash { count, overlaps }
+  fail Clash { count }
 }
 
 fn sole_candidate(shapes: [Shape], count: Size) -> Size? {

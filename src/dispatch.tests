@@ -29,13 +29,11 @@ test "an overload that takes another count is no obstacle, and gets no check" {
 test "only the counts that can't be separated clash" {
   found = plan([shape([:string, :list], optional: 1), shape([:string, :null], optional: 1)])
   expect found.branches.map(branch => branch.count) == [2]
-  expect found.clashes
-    == [Clash { count: 1, overlaps: [Overlap { first: 0, second: 1, kind: :string }] }]
+  expect found.clashes == [Clash { count: 1 }]
 }
 
 test "two overloads that take no arguments clash" {
-  expect plan([shape([]), shape([:list], optional: 1)]).clashes
-    == [Clash { count: 0, overlaps: [] }]
+  expect plan([shape([]), shape([:list], optional: 1)]).clashes == [Clash { count: 0 }]
 }
 
 test "two optional parameters overlap when they're missing, except in the last position" {

@@ -79,6 +79,58 @@ test "three overloads clash if no one position separates them all" {
   ]
 }
 
+test "a pair doesn't hide a clash of three" {
+  expect complaints(
+    `interface I { f(a: string, b: string); f(a: string, b: number); f(a: number, b: number); `
+      + `f(a: null, b: null); f(c: null, d: null); }`
+  )
+    == [
+      "no position tells these overloads of I.f apart in a call with 2 arguments",
+      "overload 1, line 1: f(a: string, b: string)",
+      "overload 2, line 1: f(a: string, b: number)",
+      "overload 3, line 1: f(a: number, b: number)",
+      "overloads 1 and 2 both apply if argument 1 is a string",
+      "overloads 2 and 3 both apply if argument 2 is a number",
+      "no position tells these overloads of I.f apart in a call with 2 arguments",
+      "overload 4, line 1: f(a: null, b: null)",
+      "overload 5, line 1: f(c: null, d: null)",
+      "overloads 4 and 5 both apply if argument 1 is null",
+      "overloads 4 and 5 both apply if argument 2 is null",
+    ]
+}
+
+// Returns the numbers of the overloads that each problem shows. An overload is written as the
+// letters of its parameters' types, as in "A B|C".
+fn groups_shown(overloads: [Str]) -> List<List<Int>> {
+  var text = "interface I \{"
+  for overload in overloads {
+    types = overload.words().list()
+    text.add("f({List.filled_by(types.size, at => "p{at}: {types[at]}").join(", ")});")
+  }
+
+  text.add("}")
+  for letter in "ABCDE".chars { text.add("interface {letter} \{}") }
+  _ = generate(text) catch e { return e.problems.map(problem => numbers_shown(problem)) }
+  []
+}
+
+fn numbers_shown(problem: Problem) -> List<Int> {
+  problem.details.filter_map(line => line.strip_prefix("overload ")?.cut(',').0.to_int())
+}
+
+test "a clash of three doesn't hide another" {
+  expect groups_shown(["A A", "A B", "B B", "C C", "C D", "D D"]) == [[1, 2, 3], [4, 5, 6]]
+}
+
+test "overloads that are each shown in a pair are shown again if they clash together" {
+  expect groups_shown(["A A", "A B", "B B", "A A", "A B", "B B"])
+    == [[1, 2, 3], [1, 4], [2, 5], [3, 6]]
+}
+
+test "a group leaves out an overload that it would clash without" {
+  expect groups_shown(["A A A", "A B B", "B C C", "B C D", "C D D"]) == [[3, 4, 5]]
+}
+
 test "a default may leave a record's own defaults to be filled in" {
   expect complaints(
     `record R { a: null = null; b?: R; c: list<R> = []; }`
