@@ -28,8 +28,8 @@ SPEC.md is a short brief, so these were decided here.
 - A draft is checked in stages: syntax, names, unions, and then defaults and clashes together. It
   gets every problem of the first stage that has any, except that only one syntax error is shown.
 - A clash is reported as a group that needs every one of its overloads to clash, at the last of
-  them. There can be exponentially many groups, so not all are listed, but taking out the overloads
-  at which they're reported always leaves no clash.
+  them. There can be exponentially many groups, so not all are listed, but every clash has at
+  least two of its overloads shown, and taking out the last overload of each group leaves no clash.
 - Overloads that clash at several argument counts are reported once, at the lowest.
 - Overloads are numbered from 1 within their operation, in the order they're written.
 - A default is converted like a passed value, so `= {}` gets the record's own defaults. The draft is

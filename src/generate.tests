@@ -127,6 +127,11 @@ test "overloads that are each shown in a pair are shown again if they clash toge
     == [[1, 2, 3], [1, 4], [2, 5], [3, 6]]
 }
 
+test "an overload is shown with each of the others that it clashes with" {
+  expect groups_shown(["A", "B", "A|B"]) == [[1, 3], [2, 3]]
+  expect groups_shown(["C C", "B|C B|C", "A A", "A B"]) == [[1, 2], [2, 3, 4]]
+}
+
 test "a group leaves out an overload that it would clash without" {
   expect groups_shown(["A A A", "A B B", "B C C", "B C D", "C D D"]) == [[3, 4, 5]]
 }

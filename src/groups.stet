@@ -26,8 +26,8 @@ fn Findings.add(edit self, take group: Group) {
   @groups.push(group)
 }
 
-// There can be exponentially many groups, so this returns enough of them that no clash is left
-// once the last overload of each is taken out.
+// There can be exponentially many groups, so this returns enough of them that every clash has
+// two of its overloads shown, and none is left once the last overload of each group is taken out.
 pub fn find(shapes: [Shape], count: Size) -> List<Group> {
   table = Table(shapes, count)
   var candidates = List<Size>()
@@ -42,9 +42,22 @@ pub fn find(shapes: [Shape], count: Size) -> List<Group> {
 
   // Any other clash takes three or more overloads. Groups that share none are the easiest to read.
   while table.group_among(found.unshown) is some(group) { found.add(group) }
+
+  // An overload that's shown already may be in a second clash, with some that aren't.
+  for shown in candidates {
+    if found.unshown.has(shown) { continue }
+    while table.group_among(joined(found.unshown, shown)) is some(group) { found.add(group) }
+  }
+
   while table.group_among(found.unblamed) is some(group) { found.add(group) }
 
   found.groups
+}
+
+fn joined(pool: [Size], overload: Size) -> List<Size> {
+  var members = copy pool
+  members.insert(pool.partition_point(other => other < overload), overload)
+  members
 }
 
 // Pairs an overload with the first earlier one that it overlaps at every position.

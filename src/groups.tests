@@ -43,7 +43,10 @@ fn expect_sound_and_complete(shapes: [Shape], count: Size) {
     }
   }
 
-  for clash in all_clashes(shapes, count) { expect groups.any(group => clash.has(group.last())) }
+  for clash in all_clashes(shapes, count) {
+    expect groups.any(group => clash.has(group.last()))
+    expect clash.count(overload => groups.any(group => group.overloads.has(overload))) >= 2
+  }
 }
 
 test "each group needs all its overloads to clash, and no clash is left over" (rows: Rows) {

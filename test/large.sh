@@ -26,6 +26,18 @@ test "$code" = 1
 test "$(grep -c ', line ' err)" = 2
 grep -qF 'overloads 9999 and 10001 both apply if argument 2 is an instance of T9999' err
 
+# No two of these 10,000 overloads clash, but each clashes with some two others.
+{
+  seq 100 | sed 's/.*/interface T& {}/'
+  echo 'interface I {'
+  for first in $(seq 100); do seq 100 | sed "s/.*/f(a: T$first, b: T&);/"; done
+  echo '}'
+} > grid
+code=0
+"$PROGRAM" check grid 2> err || code=$?
+test "$code" = 1
+test "$(grep ', line ' err | sort -u | wc -l)" = 10000
+
 # A list of a million items, which fails at the last.
 { echo 'I.f(1, new T1, ['; seq 999999 | sed 's/$/,/'; echo 'null])'; } > calls
 code=0
