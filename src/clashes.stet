@@ -12,9 +12,18 @@ pub fn problems(
   clashes: [Clash],
   lines: LineIndex,
 ) -> List<Problem> {
+  proved require every clash in clashes { dispatch.is_ambiguous(shapes, clash.count) }
+  claim result.is_empty() == clashes.is_empty()
+
   var found = List<Problem>(), reported = Set<List<Size>>()
-  for clash in clashes {
-    for group in groups.find(shapes, clash.count) {
+  for at, clash in clashes {
+    invariant found.is_empty() == (at == 0)
+    invariant reported.is_empty() or not found.is_empty()
+
+    for index, group in groups.find(shapes, clash.count) {
+      invariant found.is_empty() == (at == 0 and index == 0)
+      invariant reported.is_empty() or not found.is_empty()
+
       if reported.has(group.overloads) { continue }
       reported.add(group.overloads)
 

@@ -19,11 +19,11 @@ pub data Clash { count: Size }
 pub data Plan { branches: List<Branch>, clashes: List<Clash> }
 
 // The claims below are stated in these terms, which share no code with what they describe.
-spec fn is_candidate(shape: Shape, count: Int) -> Bool {
+pub spec fn is_candidate(shape: Shape, count: Int) -> Bool {
   shape.required <= count and count <= shape.parameters.size
 }
 
-spec fn expects(shape: Shape, count: Int, position: Int, kind: Kind) -> Bool {
+pub spec fn expects(shape: Shape, count: Int, position: Int, kind: Kind) -> Bool {
   is_candidate(shape, count)
     and 0 <= position < count
     and (shape.parameters[position].has(kind)
@@ -49,7 +49,7 @@ spec fn has_rivals(shapes: [Shape], count: Int) -> Bool {
   }
 }
 
-spec fn is_ambiguous(shapes: [Shape], count: Int) -> Bool {
+pub spec fn is_ambiguous(shapes: [Shape], count: Int) -> Bool {
   has_rivals(shapes, count)
     and every position in 0..count { not separates(shapes, count, position) }
 }

@@ -12,6 +12,11 @@ import ./validate
 pub data Unsound { problems: List<Problem> }
 
 pub fn generate(text: Str) -> Program {
+  // A draft is only accepted if none of the plans that were made for it has a clash.
+  claim if succeeds {
+    every dispatch.plan(_) returned plan { plan.clashes.is_empty() }
+  }
+
   draft = parse.read_draft(text) catch e {
     fail Unsound { problems: [Problem { offset: e.offset, message: e.message }] }
   }
@@ -25,8 +30,14 @@ pub fn generate(text: Str) -> Program {
   var problems = validate.default_problems(draft, conversions)
   var operations = Map<Text, Operation>()
   for interface, definition in draft.definitions {
+    invariant not problems.is_empty()
+      or every dispatch.plan(_) returned plan { plan.clashes.is_empty() }
+
     :interface(declared) = definition else continue
     for operation, overloads in declared {
+      invariant not problems.is_empty()
+        or every dispatch.plan(_) returned plan { plan.clashes.is_empty() }
+
       name = "{interface}.{operation}"
       shapes = overloads.map(overload => shape_of(overload, draft))
       plan = dispatch.plan(shapes)

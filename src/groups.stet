@@ -1,6 +1,6 @@
 // Finds the overloads that are at fault when an argument count's candidates can't be told apart.
 import ./choice { Overlap }
-import ./dispatch { Shape }
+import ./dispatch { Shape, expects, is_ambiguous, is_candidate }
 import ./value { Kind }
 
 // Overloads that clash among themselves, in ascending order, with a reason for each position.
@@ -9,10 +9,97 @@ pub data Group { overloads: List<Size>, overlaps: List<Overlap> }
 // The problem is reported at this overload.
 pub fn Group.last(self) -> Size { @overloads[@overloads.size - 1] }
 
+// The claims below are stated in these terms, which share no code with what they describe.
+spec fn are_candidates(shapes: [Shape], count: Int, members: [Size]) -> Bool {
+  every overload in members {
+    overload < shapes.size and is_candidate(shapes[overload], count)
+  }
+}
+
+spec fn both_expect(
+  shapes: [Shape],
+  count: Int,
+  position: Int,
+  a: Size,
+  b: Size,
+  kind: Kind,
+) -> Bool {
+  a != b
+    and a < shapes.size
+    and b < shapes.size
+    and expects(shapes[a], count, position, kind)
+    and expects(shapes[b], count, position, kind)
+}
+
+spec fn are_apart_at(shapes: [Shape], count: Int, position: Int, members: [Size]) -> Bool {
+  every a in members {
+    every b in members {
+      every kind: Kind { not both_expect(shapes, count, position, a, b, kind) }
+    }
+  }
+}
+
+// These overloads would be rejected if they were the only ones.
+spec fn is_clash(shapes: [Shape], count: Int, members: [Size]) -> Bool {
+  are_candidates(shapes, count, members)
+    and members.size >= 2
+    and members[0] != members[1]
+    and every position in 0..count { not are_apart_at(shapes, count, position, members) }
+}
+
+spec fn has_no_clash(shapes: [Shape], count: Int, pool: [Size]) -> Bool {
+  every members: List<Size> {
+    if is_clash(shapes, count, members) {
+      any overload in members { not pool.has(overload) }
+    }
+  }
+}
+
+spec fn is_ascending(members: [Size]) -> Bool {
+  every later in 0..members.size {
+    every earlier in 0..later { members[earlier] < members[later] }
+  }
+}
+
+// Each reason is true, and is about two of these overloads.
+spec fn explains(shapes: [Shape], count: Int, overlaps: [Overlap], members: [Size]) -> Bool {
+  every position, overlap in overlaps {
+    members.has(overlap.first)
+      and members.has(overlap.second)
+      and both_expect(shapes, count, position, overlap.first, overlap.second, overlap.kind)
+  }
+}
+
+spec fn is_true(shapes: [Shape], count: Int, group: Group) -> Bool {
+  are_candidates(shapes, count, group.overloads)
+    and is_ascending(group.overloads)
+    and group.overloads.size >= 2
+    and group.overlaps.size == count
+    and explains(shapes, count, group.overlaps, group.overloads)
+}
+
+spec fn is_shown(groups: [Group], overload: Size) -> Bool {
+  any group in groups { group.overloads.has(overload) }
+}
+
+spec fn is_blamed(groups: [Group], overload: Size) -> Bool {
+  any group in groups { group.overloads.last() == overload }
+}
+
 // `columns` has the kinds that each overload expects at each position, in a call of this count.
 type Table { shapes: [Shape], count: Size, columns: List<List<List<Kind>>> }
+  claim @columns.size == @count
+  claim every position, column in @columns {
+    column.size == @shapes.size and every overload, kinds in column {
+      every kind: Kind {
+        kinds.has(kind) == expects(@shapes[overload], @count, position, kind)
+      }
+    }
+  }
 
 fn Table.new(shapes: [Shape], count: Size) -> Table {
+  claim identical(result.shapes, shapes) and result.count == count
+
   columns = List.filled_by(count, position => shapes.map(shape => shape.kinds_at(count, position)))
   Table { shapes, count, columns }
 }
@@ -20,7 +107,26 @@ fn Table.new(shapes: [Shape], count: Size) -> Table {
 // The groups so far, the candidates that are in none, and the candidates that are the last of none.
 type Findings { groups: List<Group>, unshown: List<Size>, unblamed: List<Size> }
 
-fn Findings.add(edit self, take group: Group) {
+spec fn is_in_step(found: Findings, shapes: [Shape], count: Int) -> Bool {
+  (every group in found.groups { is_true(shapes, count, group) })
+    and are_candidates(shapes, count, found.unshown)
+    and are_candidates(shapes, count, found.unblamed)
+    and is_ascending(found.unshown)
+    and is_ascending(found.unblamed)
+    and every overload: Size {
+      if overload < shapes.size and is_candidate(shapes[overload], count) {
+        (found.unshown.has(overload) or is_shown(found.groups, overload))
+          and (found.unblamed.has(overload) or is_blamed(found.groups, overload))
+      }
+    }
+}
+
+fn Findings.add(edit self, table: Table, take group: Group) {
+  proved require is_in_step(self, table.shapes, table.count)
+    and is_true(table.shapes, table.count, group)
+  claim is_in_step(self, table.shapes, table.count)
+  claim every overload in @unshown { (old @unshown).has(overload) }
+
   @unshown.retain(overload => not group.overloads.has(overload))
   @unblamed.retain(overload => overload != group.last())
   @groups.push(group)
@@ -29,6 +135,22 @@ fn Findings.add(edit self, take group: Group) {
 // There can be exponentially many groups, so this returns enough of them that every clash has
 // two of its overloads shown, and none is left once the last overload of each group is taken out.
 pub fn find(shapes: [Shape], count: Size) -> List<Group> {
+  claim every group in result { is_true(shapes, count, group) }
+  claim if is_ambiguous(shapes, count) { not result.is_empty() }
+  claim every members: List<Size> {
+    if is_clash(shapes, count, members) {
+      any overload in members { is_blamed(result, overload) }
+    }
+  }
+
+  claim every members: List<Size> {
+    if is_clash(shapes, count, members) {
+      any a in members {
+        is_shown(result, a) and any b in members { b != a and is_shown(result, b) }
+      }
+    }
+  }
+
   table = Table(shapes, count)
   var candidates = List<Size>()
   for overload, shape in shapes {
@@ -37,24 +159,52 @@ pub fn find(shapes: [Shape], count: Size) -> List<Group> {
 
   var found = Findings { groups: [], unshown: candidates, unblamed: candidates }
   for overload in candidates {
-    if table.pair_ending_at(overload) is some(pair) { found.add(pair) }
+    invariant is_in_step(found, shapes, count)
+
+    if table.pair_ending_at(overload) is some(pair) { found.add(table, pair) }
   }
 
   // Any other clash takes three or more overloads. Groups that share none are the easiest to read.
-  while table.group_among(found.unshown) is some(group) { found.add(group) }
+  while table.group_among(found.unshown) is some(group) {
+    invariant is_in_step(found, shapes, count)
 
-  // An overload that's shown already may be in a second clash, with some that aren't.
-  for shown in candidates {
-    if found.unshown.has(shown) { continue }
-    while table.group_among(joined(found.unshown, shown)) is some(group) { found.add(group) }
+    found.add(table, group)
   }
 
-  while table.group_among(found.unblamed) is some(group) { found.add(group) }
+  // An overload that's shown already may be in a second clash, with some that aren't.
+  for at, shown in candidates {
+    invariant is_in_step(found, shapes, count) and has_no_clash(shapes, count, found.unshown)
+    invariant every done in 0..at {
+      has_no_clash(shapes, count, found.unshown + [candidates[done]])
+    }
 
+    if found.unshown.has(shown) { continue }
+    spec before = found.unshown
+    while table.group_among(joined(found.unshown, shown)) is some(group) {
+      invariant is_in_step(found, shapes, count)
+      invariant every overload in found.unshown { before.has(overload) }
+
+      found.add(table, group)
+    }
+  }
+
+  spec settled = found.unshown
+  while table.group_among(found.unblamed) is some(group) {
+    invariant is_in_step(found, shapes, count)
+    invariant every overload in found.unshown { settled.has(overload) }
+
+    found.add(table, group)
+  }
+
+  prove if is_ambiguous(shapes, count) { is_clash(shapes, count, candidates) }
   found.groups
 }
 
 fn joined(pool: [Size], overload: Size) -> List<Size> {
+  proved require is_ascending(pool) and not pool.has(overload)
+  claim is_ascending(result)
+  claim every other: Size { result.has(other) == (other == overload or pool.has(other)) }
+
   var members = copy pool
   members.insert(pool.partition_point(other => other < overload), overload)
   members
@@ -62,6 +212,9 @@ fn joined(pool: [Size], overload: Size) -> List<Size> {
 
 // Pairs an overload with the first earlier one that it overlaps at every position.
 fn Table.pair_ending_at(self, second: Size) -> Group? {
+  proved require second < @shapes.size and is_candidate(@shapes[second], @count)
+  claim if result is some(pair) { is_true(@shapes, @count, pair) }
+
   for first in 0..second {
     if @shapes[first].takes(@count) and @always_overlap(first, second) {
       return @as_group([first, second])
@@ -78,10 +231,16 @@ fn Table.always_overlap(self, first: Size, second: Size) -> Bool {
 
 // If the pool clashes, returns a group within it that needs every one of its overloads to clash.
 fn Table.group_among(self, pool: [Size]) -> Group? {
+  proved require are_candidates(@shapes, @count, pool) and is_ascending(pool)
+  claim if result is some(group) { is_true(@shapes, @count, group) }
+  claim if result is none { has_no_clash(@shapes, @count, pool) }
+
   overlaps = try @overlaps_among(pool)
   named = pool.filter(overload => overlaps.any(at => at.first == overload or at.second == overload))
   var group = Group { overloads: if @count == 0 { copy pool[..2] } else { named }, overlaps }
   for spare in reverse named {
+    invariant is_true(@shapes, @count, group)
+
     fewer = group.overloads.filter(overload => overload != spare)
     if @as_group(fewer) is some(smaller) { group = smaller }
   }
@@ -90,11 +249,23 @@ fn Table.group_among(self, pool: [Size]) -> Group? {
 }
 
 fn Table.as_group(self, members: [Size]) -> Group? {
+  proved require are_candidates(@shapes, @count, members) and is_ascending(members)
+  claim if result is some(group) { is_true(@shapes, @count, group) }
+
   Group { overloads: members, overlaps: try @overlaps_among(members) }
 }
 
 // Returns an overlap for each position, or none if these candidates don't clash.
 fn Table.overlaps_among(self, members: [Size]) -> List<Overlap>? {
+  claim if result is some(overlaps) {
+    members.size >= 2 and overlaps.size == @count and explains(@shapes, @count, overlaps, members)
+  }
+
+  claim if result is none {
+    members.size < 2
+      or any position in 0..@count { are_apart_at(@shapes, @count, position, members) }
+  }
+
   if members.size < 2 { return none }
 
   var overlaps = List<Overlap>()
@@ -104,9 +275,36 @@ fn Table.overlaps_among(self, members: [Size]) -> List<Overlap>? {
 
 // Unlike `choice.find_overlap`, this takes linear time, since it's repeated for each group.
 fn Table.overlap_at(self, position: Size, members: [Size]) -> Overlap? {
+  require position < @count
+  claim if result is none { are_apart_at(@shapes, @count, position, members) }
+  claim if result is some(overlap) {
+    members.has(overlap.first)
+      and members.has(overlap.second)
+      and both_expect(@shapes, @count, position, overlap.first, overlap.second, overlap.kind)
+  }
+
   var takers = Map<Kind, Size>()
-  for second in members {
-    for kind in @columns[position][second] {
+  column = @columns[position]
+  for at, second in members {
+    invariant every kind, taker in takers {
+      members.has(taker) and taker < column.size and column[taker].has(kind)
+    }
+
+    invariant every done in members[..at] {
+      done < column.size and every kind in column[done] { takers.get(kind) == done }
+    }
+
+    for index, kind in column[second] {
+      invariant every taken, taker in takers {
+        members.has(taker) and taker < column.size and column[taker].has(taken)
+      }
+
+      invariant every done in members[..at] {
+        done < column.size and every taken in column[done] { takers.get(taken) == done }
+      }
+
+      invariant every taken in column[second][..index] { takers.get(taken) == second }
+
       first = takers.get_or_insert(kind, second)
       if first != second { return Overlap { first, second, kind } }
     }
