@@ -18,7 +18,6 @@ pub fn problems(
   var found = List<Problem>(), reported = Set<List<Size>>()
   for at, clash in clashes {
     invariant found.is_empty() == (at == 0)
-    invariant reported.is_empty() or not found.is_empty()
 
     for index, group in groups.find(shapes, clash.count) {
       invariant found.is_empty() == (at == 0 and index == 0)

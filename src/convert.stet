@@ -235,8 +235,6 @@ fn convert_items(conversions: Conversions, type: Str, items: [Value], depth: Siz
   var converted = List<Value>()
   for index, item in items {
     invariant converted_at(depth) == index
-    invariant stays_within(depth)
-    invariant convert_value never failed
 
     converted.push(convert_value(conversions, type, item, depth) catch Refusal(refusal) {
       fail Refusal { ..refusal, path: "[{index}]{refusal.path}" }
@@ -331,8 +329,8 @@ fn convert_members(
   var converted = Map<Text, Value>()
   for at, binding in bindings {
     invariant converted_at(depth) == members_due(bindings[..at], members).size
-    invariant stays_within(depth)
-    invariant convert_value never failed
+
+    // Without this, the order of the result's members is only proved by a long search.
     invariant if has_distinct_names(bindings) {
       converted.keys() == members_due(bindings[..at], members).map(done => done.name)
     }

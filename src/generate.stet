@@ -35,9 +35,6 @@ pub fn generate(text: Str) -> Program {
 
     :interface(declared) = definition else continue
     for operation, overloads in declared {
-      invariant not problems.is_empty()
-        or every dispatch.plan(_) returned plan { plan.clashes.is_empty() }
-
       name = "{interface}.{operation}"
       shapes = overloads.map(overload => shape_of(overload, draft))
       plan = dispatch.plan(shapes)

@@ -181,22 +181,14 @@ pub fn find(shapes: [Shape], count: Size) -> List<Group> {
     if found.unshown.has(shown) { continue }
     spec before = found.unshown
     while table.group_among(joined(found.unshown, shown)) is some(group) {
-      invariant is_in_step(found, shapes, count)
       invariant every overload in found.unshown { before.has(overload) }
 
       found.add(table, group)
     }
   }
 
-  spec settled = found.unshown
-  while table.group_among(found.unblamed) is some(group) {
-    invariant is_in_step(found, shapes, count)
-    invariant every overload in found.unshown { settled.has(overload) }
+  while table.group_among(found.unblamed) is some(group) { found.add(table, group) }
 
-    found.add(table, group)
-  }
-
-  prove if is_ambiguous(shapes, count) { is_clash(shapes, count, candidates) }
   found.groups
 }
 
@@ -290,15 +282,7 @@ fn Table.overlap_at(self, position: Size, members: [Size]) -> Overlap? {
       members.has(taker) and taker < column.size and column[taker].has(kind)
     }
 
-    invariant every done in members[..at] {
-      done < column.size and every kind in column[done] { takers.get(kind) == done }
-    }
-
     for index, kind in column[second] {
-      invariant every taken, taker in takers {
-        members.has(taker) and taker < column.size and column[taker].has(taken)
-      }
-
       invariant every done in members[..at] {
         done < column.size and every taken in column[done] { takers.get(taken) == done }
       }
