@@ -82,6 +82,12 @@ spec fn is_shown(groups: [Group], overload: Size) -> Bool {
   any group in groups { group.overloads.has(overload) }
 }
 
+spec fn has_two_shown(groups: [Group], members: [Size]) -> Bool {
+  any a in members {
+    is_shown(groups, a) and any b in members { b != a and is_shown(groups, b) }
+  }
+}
+
 spec fn is_blamed(groups: [Group], overload: Size) -> Bool {
   any group in groups { group.overloads.last() == overload }
 }
@@ -105,26 +111,19 @@ fn Table.new(shapes: [Shape], count: Size) -> Table {
 }
 
 // The groups so far, the candidates that are in none, and the candidates that are the last of none.
-type Findings { groups: List<Group>, unshown: List<Size>, unblamed: List<Size> }
-
-spec fn is_in_step(found: Findings, shapes: [Shape], count: Int) -> Bool {
-  (every group in found.groups { is_true(shapes, count, group) })
-    and are_candidates(shapes, count, found.unshown)
-    and are_candidates(shapes, count, found.unblamed)
-    and is_ascending(found.unshown)
-    and is_ascending(found.unblamed)
-    and every overload: Size {
-      if overload < shapes.size and is_candidate(shapes[overload], count) {
-        (found.unshown.has(overload) or is_shown(found.groups, overload))
-          and (found.unblamed.has(overload) or is_blamed(found.groups, overload))
-      }
+type Findings { table: read Table, groups: List<Group>, unshown: List<Size>, unblamed: List<Size> }
+  claim every group in @groups { is_true(@table.shapes, @table.count, group) }
+  claim are_candidates(@table.shapes, @table.count, @unshown) and is_ascending(@unshown)
+  claim are_candidates(@table.shapes, @table.count, @unblamed) and is_ascending(@unblamed)
+  claim every overload: Size {
+    if overload < @table.shapes.size and is_candidate(@table.shapes[overload], @table.count) {
+      (@unshown.has(overload) or is_shown(@groups, overload))
+        and (@unblamed.has(overload) or is_blamed(@groups, overload))
     }
-}
+  }
 
-fn Findings.add(edit self, table: Table, take group: Group) {
-  proved require is_in_step(self, table.shapes, table.count)
-    and is_true(table.shapes, table.count, group)
-  claim is_in_step(self, table.shapes, table.count)
+fn Findings.add(edit self, take group: Group) {
+  proved require is_true(@table.shapes, @table.count, group)
   claim every overload in @unshown { (old @unshown).has(overload) }
 
   @unshown.retain(overload => not group.overloads.has(overload))
@@ -144,11 +143,7 @@ pub fn find(shapes: [Shape], count: Size) -> List<Group> {
   }
 
   claim every members: List<Size> {
-    if is_clash(shapes, count, members) {
-      any a in members {
-        is_shown(result, a) and any b in members { b != a and is_shown(result, b) }
-      }
-    }
+    if is_clash(shapes, count, members) { has_two_shown(result, members) }
   }
 
   table = Table(shapes, count)
@@ -157,23 +152,17 @@ pub fn find(shapes: [Shape], count: Size) -> List<Group> {
     if shape.takes(count) { candidates.push(overload) }
   }
 
-  var found = Findings { groups: [], unshown: candidates, unblamed: candidates }
+  var found = Findings { table, groups: [], unshown: candidates, unblamed: candidates }
   for overload in candidates {
-    invariant is_in_step(found, shapes, count)
-
-    if table.pair_ending_at(overload) is some(pair) { found.add(table, pair) }
+    if table.pair_ending_at(overload) is some(pair) { found.add(pair) }
   }
 
   // Any other clash takes three or more overloads. Groups that share none are the easiest to read.
-  while table.group_among(found.unshown) is some(group) {
-    invariant is_in_step(found, shapes, count)
-
-    found.add(table, group)
-  }
+  while table.group_among(found.unshown) is some(group) { found.add(group) }
 
   // An overload that's shown already may be in a second clash, with some that aren't.
   for at, shown in candidates {
-    invariant is_in_step(found, shapes, count) and has_no_clash(shapes, count, found.unshown)
+    invariant has_no_clash(shapes, count, found.unshown)
     invariant every done in 0..at {
       has_no_clash(shapes, count, found.unshown + [candidates[done]])
     }
@@ -183,13 +172,51 @@ pub fn find(shapes: [Shape], count: Size) -> List<Group> {
     while table.group_among(joined(found.unshown, shown)) is some(group) {
       invariant every overload in found.unshown { before.has(overload) }
 
-      found.add(table, group)
+      found.add(group)
     }
   }
 
-  while table.group_among(found.unblamed) is some(group) { found.add(table, group) }
+  spec settled = found.unshown
+  while table.group_among(found.unblamed) is some(group) {
+    invariant every overload in found.unshown { settled.has(overload) }
 
+    found.add(group)
+  }
+
+  // An ambiguous count is one at which all the candidates together clash.
+  prove if is_ambiguous(shapes, count) { is_clash(shapes, count, candidates) }
+
+  proof two_are_shown(shapes, count, found.groups, found.unshown, candidates)
   found.groups
+}
+
+// No clash lies among the unshown overloads, or among those and any one other.
+proof fn two_are_shown(
+  shapes: [Shape],
+  count: Int,
+  groups: [Group],
+  unshown: [Size],
+  candidates: [Size],
+) {
+  require has_no_clash(shapes, count, unshown)
+  require every at in 0..candidates.size { has_no_clash(shapes, count, unshown + [candidates[at]]) }
+  require every overload: Size {
+    if overload < shapes.size and is_candidate(shapes[overload], count) {
+      candidates.has(overload) and (unshown.has(overload) or is_shown(groups, overload))
+    }
+  }
+
+  claim every members: List<Size> {
+    if is_clash(shapes, count, members) { has_two_shown(groups, members) }
+  } by {
+    if members.first_where(a => not unshown.has(a)) is some(a) {
+      prove candidates.has(a)
+      prove has_no_clash(shapes, count, unshown + [a])
+      if members.first_where(b => not (unshown + [a]).has(b)) is some(b) {
+        prove is_shown(groups, a) and is_shown(groups, b) and a != b
+      }
+    }
+  }
 }
 
 fn joined(pool: [Size], overload: Size) -> List<Size> {
