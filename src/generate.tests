@@ -29,6 +29,14 @@ test "a union's members have to be of different kinds" {
     == ["a union can't tell list<string> from list<null> when the value is a list"]
 }
 
+test "each member of a union that shares an earlier one's kind is reported" {
+  expect complaints(`enum E { "a" } record R { a: integer | E | number | null | string | E; }`) == [
+    "a union can't tell integer from number when the value is a number",
+    "a union can't tell E from string when the value is a string",
+    "a union can't tell E from E when the value is a string",
+  ]
+}
+
 test "operations only clash with others of the same name and interface" {
   expect complaints(`interface A { f(); g(); } interface B { f(); }`) == []
 }

@@ -1,9 +1,8 @@
 // What can be wrong with the types and defaults in a draft that parses.
-import ./choice
 import ./conversion { Conversions }
 import ./convert
-import ./draft { Draft, Field, Problem }
-import ./value { Value }
+import ./draft { Draft, Field, Problem, Type }
+import ./value { Kind, Value }
 
 pub fn name_problems(draft: Draft) -> List<Problem> {
   var problems = List<Problem>()
@@ -24,14 +23,29 @@ pub fn union_problems(draft: Draft) -> List<Problem> {
   for field in draft.fields() {
     for part in field.type.parts() {
       :union(members) = part else continue
-      overlap = choice.find_overlap(members.map(member => draft.kinds_of(member))) else continue
-      pair = "{members[overlap.first].spelling()} from {members[overlap.second].spelling()}"
-      message = "a union can't tell {pair} when the value is {overlap.kind.phrase()}"
-      problems.push(Problem { offset: field.offset, message })
+      for message in union_faults(members, draft) {
+        problems.push(Problem { offset: field.offset, message })
+      }
     }
   }
 
   problems
+}
+
+// Compares each member with the first one of its kind.
+fn union_faults(members: [Type], draft: Draft) -> List<Text> {
+  var faults = List<Text>(), takers = Map<Kind, Size>()
+  for second, member in members {
+    for kind in draft.kinds_of(member) {
+      first = takers.get_or_insert(kind, second)
+      if first == second { continue }
+
+      pair = "{members[first].spelling()} from {member.spelling()}"
+      faults.push("a union can't tell {pair} when the value is {kind.phrase()}")
+    }
+  }
+
+  faults
 }
 
 // A caller should never be refused because of a default, or get one that differs from what the
