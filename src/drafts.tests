@@ -67,6 +67,11 @@ pub fn is_acceptable(overloads: [SmallOverload]) -> Bool {
   }
 }
 
+// Whether these overloads all take this many arguments, and can't be told apart.
+pub fn is_clash(overloads: [SmallOverload], count: Int) -> Bool {
+  overloads.all(overload => overload.counts().has(count)) and not can_tell_apart(overloads, count)
+}
+
 fn can_tell_apart(candidates: [SmallOverload], count: Int) -> Bool {
   candidates.size <= 1 or separating_position(candidates, count) is not none
 }

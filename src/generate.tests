@@ -126,6 +126,16 @@ fn numbers_shown(problem: Problem) -> List<Int> {
   problem.details.filter_map(line => line.strip_prefix("overload ")?.cut(',').0.to_int())
 }
 
+test "a clash is reported at the last of its overloads" {
+  draft = `interface I { f(a: I, b: I); f(a: I, b: null); f(a: null, b: null); }`
+  _ = generate(draft) catch e {
+    expect e.problems.map(problem => "{draft[problem.offset..]}") == [`f(a: null, b: null); }`]
+    return
+  }
+
+  panic("the draft was accepted")
+}
+
 test "a clash of three doesn't hide another" {
   expect groups_shown(["A A", "A B", "B B", "C C", "C D", "D D"]) == [[1, 2, 3], [4, 5, 6]]
 }
@@ -140,8 +150,37 @@ test "an overload is shown with each of the others that it clashes with" {
   expect groups_shown(["C C", "B|C B|C", "A A", "A B"]) == [[1, 2], [2, 3, 4]]
 }
 
+test "each overload is paired with the first earlier one that it clashes with" {
+  expect groups_shown(["A", "A|B", "B|C", "C"]) == [[1, 2], [2, 3], [3, 4]]
+}
+
+test "different overloads are reported for each count at which they clash" {
+  expect groups_shown(["A", "", "A A", "A", "A A", ""]) == [[1, 4], [3, 5], [2, 6]]
+}
+
 test "a group leaves out an overload that it would clash without" {
   expect groups_shown(["A A A", "A B B", "B C C", "B C D", "C D D"]) == [[3, 4, 5]]
+}
+
+test "every bad default and every clash is reported together, in the draft's order" {
+  draft = `interface I { f(a: null = 1); g(); g(); } record R { b: I = 2; c: I = 3; }`
+    + `interface J { h(); h(); }`
+  expect complaints(draft).filter(line => not line.starts_with("overload ")) == [
+    "the default for a doesn't convert to null: the value is a number",
+    "no position tells these overloads of I.g apart in a call with 0 arguments",
+    "the default for b doesn't convert to I: the value is a number",
+    "the default for c doesn't convert to I: the value is a number",
+    "no position tells these overloads of J.h apart in a call with 0 arguments",
+  ]
+}
+
+test "a stage's problems hide those of the later stages" {
+  later = `interface I { f(); f(); } record R { a: null = 1; b: I | I; c: list<R | R>; }`
+  expect complaints(later) == [
+    "a union can't tell I from I when the value is an instance of I",
+    "a union can't tell R from R when the value is a record",
+  ]
+  expect complaints(later + `record S { a: T; }`) == ["there's no type named T"]
 }
 
 test "a default may leave a record's own defaults to be filled in" {
@@ -167,6 +206,8 @@ test "a default may not be changed by its conversion" {
     == ["the default for a would change to [1, 2] when converted to list<integer>"]
   expect complaints(`record R { width?: number; } interface I { f(a: R = {widht: 1}); }`)
     == [`the default for a would change to {} when converted to R`]
+  expect complaints(`record R { width?: number; } interface I { f(a: R = {width: "1"}); }`)
+    == [`the default for a would change to {width: 1} when converted to R`]
 }
 
 test "a default that contains itself is rejected" {
@@ -186,4 +227,39 @@ test "a draft is rejected exactly when the model says so" (
 
   // The others get along, so the last has to be among the signatures that are shown.
   expect found.is_empty() or found.any(line => line.starts_with("overload {overloads.size}, line"))
+}
+
+type FewOverloads = List<SmallOverload> where it.size <= 6
+
+test "the report shows real clashes, with their signatures, and covers all that the model finds" (
+  overloads: FewOverloads,
+) {
+  text = drafts.draft_text(overloads)
+  lines = text.lines()
+  heading = lines.find("interface I \{") else panic("the draft has it")
+  var problems = List<Problem>()
+  _ = generate(text) catch e { problems = e.problems }
+
+  groups = problems.map(problem => numbers_shown(problem))
+  expect Set.of(groups).size == groups.size
+  for index, problem in problems {
+    group = groups[index]
+    count = problem.message.cut_text("with ").1?.cut(' ').0.to_int() else panic("no count")
+    expect drafts.is_clash(group.map(number => overloads[number - 1]), count)
+    expect text[..problem.offset].count("\n") == heading + group[group.size - 1]
+    for at, number in group {
+      signature = lines[heading + number].trim_chars(" ").trim_suffix(";")
+      expect problem.details[at] == "overload {number}, line {heading + number + 1}: {signature}"
+    }
+  }
+
+  var sets: List<List<Int>> = [[]]
+  for number in 1..=overloads.size { sets.append(sets.map(set => set + [number])) }
+  for set in sets {
+    for count in 0..=3 {
+      if not drafts.is_clash(set.map(number => overloads[number - 1]), count) { continue }
+      expect groups.any(group => set.has(group[group.size - 1]))
+      expect set.count(number => groups.any(group => group.has(number))) >= 2
+    }
+  }
 }

@@ -85,6 +85,13 @@ test "clashing overloads are rejected with 1, and shown" with scenarios {
   })
 }
 
+test "each problem is printed at its own place" with scenarios {
+  with_draft("record R \{\n  a: A;\n  b: B;\n}", () => {
+    stderr = "draft:2:3: there's no type named A\ndraft:3:3: there's no type named B\n"
+    expect run_command("check draft") == CommandResult { exit_code: 1, stderr }
+  })
+}
+
 test "a missing file or a wrong command exits with 2" with scenarios {
   with_draft("", () => {
     expect run_command("check x")
