@@ -32,6 +32,7 @@ SPEC.md is a short brief, so these were decided here.
   least two of its overloads shown, and taking out the last overload of each group leaves no clash.
 - Overloads that clash at several argument counts are reported once, at the lowest.
 - Overloads are numbered from 1 within their operation, in the order they're written.
+- `a?: T = value` means the same as `a: T = value`.
 - A default is converted like a passed value, so `= {}` gets the record's own defaults. The draft is
   rejected if that conversion fails, or changes or drops anything that the default says.
 - A record may contain itself, but a default that does so without end is rejected.

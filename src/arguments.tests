@@ -19,6 +19,10 @@ test "a default is used for an argument that's left out or undefined" {
   }
 }
 
+test "a parameter that's marked optional may still have a default" {
+  expect converted("a?: number = 1", []).slots == [:defaulted(:number(1.0))]
+}
+
 test "a default isn't used for an empty value" {
   empty: Value = each(:null, :boolean(false), :number(0.0), :string(""), :list([]))
   expect converted("a: null | boolean | number | string | list<null> = 1", [empty]).slots

@@ -29,6 +29,19 @@ test "primitives convert to one another" {
     == [`"true"`, `"1.5"`, `"a"`]
 }
 
+test "only 0 and the empty string are false" {
+  expect outcome("boolean", each(`" "`, `"0"`, `"null"`, "-1", "0.5", "1e-300")) == "true"
+}
+
+test "null converts only to null, and nothing else does" {
+  type = each("string", "Rule", "Path", "Style", "list<null>", "boolean | Style | list<null>")
+  expect outcome(type, "null") == "{type} step 1: x: the value is null"
+  expect outcome("null", "null") == "null"
+  for literal in ["undefined", "false", "0", `""`, "[]", `{}`, "new Path"] {
+    expect outcome("null", literal).starts_with("null step 1: x: the value is ")
+  }
+}
+
 test "a string has to spell a number to become one" {
   literal = each(`""`, `" 1"`, `"1px"`, `"nan"`, `"1e999"`)
   expect outcome("number", literal) == "number step 3: x: {literal} isn't a finite decimal number"
@@ -74,6 +87,39 @@ test "a member's default is used only if it's missing, and is converted too" {
     == `{pen: {width: 0, color: null}, smooth: false}`
   expect outcome("Pen", `{width: 1, color: ""}`) == `{width: 1, color: ""}`
   expect outcome("Style", `{smooth: null}`) == "boolean step 1: x.smooth: the value is null"
+}
+
+// Each of three members is declared in each way, and is left out, undefined, zero or wrong. The
+// value lists them backward.
+test "members are converted in their declared order, whichever are required" {
+  names = ["z", "a", "m"]
+  forms = [": number", "?: number", ": number = 7"]
+  declared = [each(forms), each(forms), each(forms)]
+  fields = List.filled_by(3, at => "{names[at]}{declared[at]};").join(" ")
+  conversions =
+    conversion.for_draft(parse.read_draft("record R \{ {fields} } record Subject \{ field: R; }"))
+
+  choices: List<Value?> = [none, some(:undefined), some(:boolean(false)), some(:null)]
+  for code in 0..4.pow(3) {
+    given = List.filled_by(3, at => choices[code / 4.pow(at) % 4])
+    var members = Map<Text, Value>(), kept = List<Text>(), refused = List<Text>()
+    for at in reverse 0..3 {
+      if given[at] is some(value) { members[names[at]] = value }
+    }
+
+    for at, name in names {
+      match given[at] {
+        some(:boolean(_)) => kept.push("{name}: 0")
+        some(:null) => refused.push(".{name}")
+        _ if declared[at].ends_with("= 7") => kept.push("{name}: 7")
+        _ if declared[at].starts_with("?") => {}
+        else => refused.push(".{name}")
+      }
+    }
+
+    found = convert(conversions, "R", :record(members)).literal() catch Refusal(e) { e.path }
+    expect found == (refused.first() else "\{{kept.join(", ")}}")
+  }
 }
 
 test "the first failure inside a value is the one reported" {

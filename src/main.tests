@@ -31,6 +31,14 @@ test "run traces the example's calls, and exits with 3 as some are refused" with
   })
 }
 
+test "one refused call makes run exit with 3, wherever it is" with scenarios {
+  with_draft(`interface I { f(); }`, () => {
+    for input in ["I.f(1) I.f()", "I.f() I.f(1) I.f()", "I.f() I.f(1)"] {
+      expect run_command("run draft", input: input).exit_code == 3
+    }
+  })
+}
+
 test "run reads standard input if no file is named" with scenarios {
   with_draft(`interface I { f(); }`, () => {
     stdout = """
