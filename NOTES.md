@@ -6,6 +6,10 @@ SPEC.md is a short brief, so these were decided here.
 - **Must one position separate all the candidates?** Yes. For each argument count, a single position
   has to tell every candidate from every other. `f(string, string)`, `f(string, number)` and
   `f(number, number)` are rejected together, though any two of them would be accepted.
+- **Is every clashing set of overloads listed?** No, since there can be exponentially many. Enough
+  groups are listed that every clash has at least two of its overloads shown, and that taking out
+  the last overload of each group leaves no clash. So a clash of two always has both shown. Changing
+  an overload, rather than taking it out, may uncover a clash that wasn't listed.
 - **What is a missing value?** One that's left out, or passed as `undefined`. The two mean the same
   everywhere, so `undefined` at the end of a call isn't counted as an argument.
 - **Are arguments converted before the overload is chosen?** No. Choosing only looks at the kind of
@@ -18,7 +22,8 @@ SPEC.md is a short brief, so these were decided here.
    shown. Overloads that a position can distinguish don't clash.
 2. A call whose arguments are of the kinds that an overload declares goes to that overload, and no
    call goes to an overload that can't take that many arguments.
-3. Arguments are converted once each, from left to right, stopping at the first failure.
+3. Arguments are converted once each, from left to right, stopping at the first failure. So are a
+   list's items, and a record's members in their declared order.
 4. A default is used only for a missing value. It never replaces `null`, `false`, `0`, `""` or a
    value that fails to convert.
 5. The steps that are executed on a sample call are the steps that are printed, under the same
@@ -26,11 +31,11 @@ SPEC.md is a short brief, so these were decided here.
 
 ## Other rules
 - A draft is checked in stages: syntax, names, unions, and then defaults and clashes together. It
-  gets every problem of the first stage that has any, except that only one syntax error is shown.
+  gets every problem of the first stage that has any, except that only one syntax error is shown,
+  and clashes are listed as above.
 - A clash is reported as a group that needs every one of its overloads to clash, at the last of
-  them. There can be exponentially many groups, so not all are listed, but every clash has at
-  least two of its overloads shown, and taking out the last overload of each group leaves no clash.
-- Overloads that clash at several argument counts are reported once, at the lowest.
+  them. A group that's found at several argument counts is reported once, at the lowest.
+- A union gets a problem for each member whose kind an earlier member has.
 - Overloads are numbered from 1 within their operation, in the order they're written.
 - `a?: T = value` means the same as `a: T = value`.
 - A default is converted like a passed value, so `= {}` gets the record's own defaults. The draft is

@@ -73,21 +73,45 @@ Values are written `undefined`, `null`, `true`, `-1.5`, `"text"`, `[1, 2]`, `{wi
 
 ## What's proved and what's tested
 
-Proved, given the kinds that each parameter takes (src/dispatch.stet):
+The proofs start from a parsed draft, and cover calls that return. None rules out a crash.
+
+Proved about choosing, given the kinds that each parameter takes and each argument has
+(src/dispatch.stet, src/choice.stet):
 - A clash is found for an argument count exactly when it has two or more candidates and no position
-  tells them all apart.
+  tells them all apart. A draft in which one is found is rejected (src/generate.stet).
 - If there's no clash, a call whose arguments are of the kinds that an overload takes selects that
   overload. No call selects an overload that can't take that many arguments.
+- A count's only candidate gets every call. Among several, the leftmost separating position decides:
+  the call goes to the candidate that takes that argument's kind. A primitive that none takes goes
+  to the one that takes a string, or else a number, or else a boolean. Any other call is refused.
 
-Proved, once an overload is selected (src/arguments.stet):
-- Its arguments are converted once each, from left to right, stopping at the first failure and no
-  sooner.
-- An argument gets its default exactly when it's missing and its parameter has one.
+Proved about the groups of overloads that are found for a clash report (src/groups.stet):
+- Each group really clashes, and the reason that it has for each position is true.
+- Any overloads that clash among themselves include two that are in some group, and one that's the
+  last of a group. So taking out the last of each group leaves no clash.
+
+Proved about converting, given the steps for each type (src/arguments.stet, src/convert.stet,
+src/samples.stet):
+- A call's arguments are converted only for the overload that was selected, once each, from left to
+  right, stopping at the first failure and no sooner.
+- Each parameter gets its own argument converted to its own type. It gets its default, converted
+  likewise, exactly when the argument is missing and it has one.
+- A list's items are converted once each, from first to last, stopping at the first failure, which
+  is the one reported. The result has each item's conversion in that item's place.
+- A record's members are converted once each, in the order that its steps list them, stopping at
+  the first that fails or is required and missing. The result has just those members, in that order,
+  and a member's default is used exactly when it's missing.
 
 Only tested:
-- Parsing, the kinds of each type and value, and that a clash rejects the draft and shows the right
-  signatures. Which generated drafts are accepted is compared with a model.
-- The values that conversion gives, the order of items and members, and members' defaults.
+- Parsing, which also refuses two members of one name, as the proof about a record's result assumes.
+- The kinds of each type and value, and that every operation is checked for clashes. Which generated
+  drafts are accepted, and where generated calls go, is compared with a model.
+- That every group is printed, with the right signatures, and that none has an overload to spare.
+  Both are compared with models that try every set of overloads.
+- Which steps each type gets, including that a record's follow its declared order and which member a
+  union chooses. So is what the other steps do, and thus which values convert, and to what.
+- The checks on names, unions and defaults, the limits on depth, and the exit codes.
 - That the printed steps are the ones that run. A test follows the printed English on generated
   drafts and calls, and compares its step numbers and values with those from `run`.
-- Size: 10,000 overloads of one operation, or a list of a million items, take about a second.
+- Size: 10,000 overloads of one operation, or a list of a million items, take about a second, or a
+  few seconds if thousands of the overloads clash.
