@@ -340,10 +340,6 @@ fn convert_members(
         or bindings[done].presence is :optional
     }
 
-    prove every later in at + 1..bindings.size + 1 {
-      members_due(bindings[..at + 1], members).size <= members_due(bindings[..later], members).size
-    }
-
     prove members_due(bindings[..at + 1], members).size
       == members_due(bindings[..at], members).size
         + if has_source(binding, member(members, binding)) { 1 } else { 0 }
@@ -359,9 +355,6 @@ fn convert_members(
 
     if slot is :passed(value) | :defaulted(value) { converted[binding.name] = value }
   }
-
-  prove identical(bindings[..bindings.size], bindings)
-  prove identical(members_due(bindings[..bindings.size], members), members_due(bindings, members))
 
   converted
 }

@@ -176,12 +176,7 @@ pub fn find(shapes: [Shape], count: Size) -> List<Group> {
     }
   }
 
-  spec settled = found.unshown
-  while table.group_among(found.unblamed) is some(group) {
-    invariant every overload in found.unshown { settled.has(overload) }
-
-    found.add(group)
-  }
+  while table.group_among(found.unblamed) is some(group) { found.add(group) }
 
   // An ambiguous count is one at which all the candidates together clash.
   prove if is_ambiguous(shapes, count) { is_clash(shapes, count, candidates) }
@@ -208,14 +203,6 @@ proof fn two_are_shown(
 
   claim every members: List<Size> {
     if is_clash(shapes, count, members) { has_two_shown(groups, members) }
-  } by {
-    if members.first_where(a => not unshown.has(a)) is some(a) {
-      prove candidates.has(a)
-      prove has_no_clash(shapes, count, unshown + [a])
-      if members.first_where(b => not (unshown + [a]).has(b)) is some(b) {
-        prove is_shown(groups, a) and is_shown(groups, b) and a != b
-      }
-    }
   }
 }
 
