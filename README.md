@@ -109,7 +109,8 @@ Only tested:
 - That every group is printed, with the right signatures, and that none has an overload to spare.
   Both are compared with models that try every set of overloads.
 - Which steps each type gets, including that a record's follow its declared order and which member a
-  union chooses. So is what the other steps do, and thus which values convert, and to what.
+  union chooses. So are the passing of a value from step to step and what the other steps do, and
+  thus which values convert, and to what.
 - The checks on names, unions and defaults, the limits on depth, and the exit codes.
 - That the printed steps are the ones that run. A test follows the printed English on generated
   drafts and calls, and compares its step numbers and values with those from `run`.
