@@ -252,3 +252,22 @@ test "the printed steps handle calls as run does" (
     }
   }
 }
+
+// For each of these calls, more than one answer is plausible, so the steps have to say which.
+test "the printed steps say how numbers are rounded and spelled" {
+  generated = generate.generate(`interface I { s(a: string); n(a: number); i(a: integer); }`)
+  for (call, outcome) in [
+    (`I.s(1000000)`, `a = "1000000"`),
+    (`I.s(1000000000000000000000)`, `a = "1e+21"`),
+    (`I.s(0.0000001)`, `a = "1e-7"`),
+    (`I.s(-0)`, `a = "0"`),
+    (`I.n("9007199254740993")`, "a = 9007199254740992"),
+    (`I.n("+.5E1")`, "a = 5"),
+    (`I.n("1e999")`, "TypeError"),
+    (`I.i("0.99999999999999999999")`, "a = 1"),
+  ] {
+    expect samples.run(generated, call).text.contains("4.1.  {outcome}")
+  }
+
+  expect write(generated).contains(each("64-bit float", "-0 is", "1e+21", "1e-7", "e or E"))
+}
