@@ -1,5 +1,6 @@
 // A reader follows the printed English on sample calls, as an implementer would, and has to get
-// what the run command gets. It shares only the reading and writing of values with the program.
+// what the run command gets. It shares only the reading and writing of literals with the program.
+import printf
 import ./drafts { SmallOverload }
 import ./generate
 import ./samples
@@ -101,7 +102,7 @@ fn follow_step(pages: Pages, words: Str, substeps: [Sentence], value: Value) -> 
     :boolean(truth) if words.contains("true with 1") => parse_value(if truth { "1" } else { "0" })
     :boolean(truth) if words.contains(`with "true" or "false"`) => :string("{truth}")
     :number(number) if words.contains("false if it is 0") => :boolean(number != 0.0)
-    :number(number) if words.contains("decimal spelling") => :string("{number}")
+    :number(number) if words.contains("spelling") => :string(spelling(pages, number))
     :number(number) if words.starts_with("Round the value toward 0") => :number(number.trunc())
     :number(number) if between(words, " or above ", ",")?.to_float() is some(limit) => {
       if number < -limit or number > limit { fail Thrown {} }
@@ -109,7 +110,7 @@ fn follow_step(pages: Pages, words: Str, substeps: [Sentence], value: Value) -> 
     }
     :string(text) if words.contains("false if it is empty") => :boolean(text != "")
     :string(text) if words.contains("that it spells") =>
-      :number(text.to_float() else fail Thrown {})
+      :number(number_spelled(pages, text) else fail Thrown {})
     :list(items) if between(words, "that item converted to ", ".") is some(type) => {
       :list(items.map(item => follow_conversion(pages, type, item)))
     }
@@ -125,6 +126,69 @@ fn follow_step(pages: Pages, words: Str, substeps: [Sentence], value: Value) -> 
     }
     else => panic("can't follow {words} for {value.literal()}")
   }
+}
+
+// The reader knows nothing about numbers that the pages don't say.
+fn rule_on_numbers(pages: Pages, topic: Str) -> Text {
+  pages.get("Numbers:")?.first_where(sentence => sentence.words.starts_with(topic))?.words
+    else panic("the steps lack a rule on numbers")
+}
+
+fn is_digits(text: Str) -> Bool {
+  not text.is_empty() and text.bytes.all(byte => byte.is_digit())
+}
+
+fn unsigned(text: Str) -> Str { text.strip_prefix("+") else text.trim_prefix("-") }
+
+fn number_spelled(pages: Pages, text: Str) -> F64? {
+  expect rule_on_numbers(pages, "A decimal is").contains("at most one point")
+  lower = text.lower_ascii()
+  (mantissa, exponent) = lower.cut('e')
+  (whole, fraction) = unsigned(mantissa).cut('.')
+  if not is_digits(whole + (fraction else "")) { return none }
+  if not is_digits(unsigned(exponent else "0")) { return none }
+
+  expect rule_on_numbers(pages, "A string spells").contains("the nearest float")
+  nearest = printf.parse_double(text).value
+  if nearest.abs() == F64.infinity() { none } else { nearest }
+}
+
+// Returns the fewest digits that spell a positive number, and the power of ten of the first.
+fn fewest_digits(number: F64) -> (Text, Int) {
+  for places in 0..17 {
+    rounded = printf.format_double(number, 'e', places)
+    (mantissa, exponent) = rounded.cut('e')
+    nearest = mantissa.replace(".", "").to_int() else panic("no digits")
+    power = exponent?.to_int() else panic("no exponent")
+
+    // Floats are closer together below a power of two, so there the digits above may be needed.
+    for digits in [nearest, nearest + 1] {
+      if printf.parse_double("{digits}e{power - places}").value == number {
+        return ("{digits}", power)
+      }
+    }
+  }
+
+  panic("17 digits spell any float")
+}
+
+fn spelling(pages: Pages, number: F64) -> Text {
+  rule = rule_on_numbers(pages, "A number's spelling")
+  low = between(rule, " is below ", " ")?.to_float() else panic("no lower limit")
+  high = between(rule, " is at least ", ",")?.to_float() else panic("no upper limit")
+  if number == 0.0 { return "0" }
+  if number < 0.0 { return "-" + spelling(pages, -number) }
+
+  (digits, power) = fewest_digits(number)
+  if number < low or number >= high {
+    return with_point(digits, 1) + if power < 0 { "e{power}" } else { "e+{power}" }
+  }
+
+  if power < 0 { with_point("0".repeat(-power) + digits, 1) } else { with_point(digits, power + 1) }
+}
+
+fn with_point(digits: Str, at: Int) -> Text {
+  if digits.size <= at { digits.pad_end(at, '0') } else { "{digits[..at]}.{digits[at..]}" }
 }
 
 fn follow_call(pages: Pages, arguments: [Value]) -> List<Expected> {
@@ -251,6 +315,31 @@ test "the printed steps handle calls as run does" (
       }
     }
   }
+}
+
+fn expect_primitive_agreement(literals: [Text]) {
+  for type in ["boolean", "integer", "number", "string"] {
+    generated = generate.generate("interface I \{ f(a: {type}); }")
+    pages = pages_of(write(generated))
+    for literal in literals { expect_agreement(generated, pages, [literal]) }
+  }
+}
+
+// Each is tried as a number and as a string, at any size and at the sizes that have no exponent.
+test "the printed steps convert any decimal as run does" (digits: Int, power: i8, far: i16) {
+  decimals = ["{digits}e{power % 25}", "{digits}e{far % 350}", "1e{power % 25}"]
+  expect_primitive_agreement(
+    decimals.filter(decimal => decimal.to_float() is not none) + decimals.map(tokens.quote)
+  )
+}
+
+test "the printed steps read any short string as run does" {
+  var strings: List<Text> = [""]
+  for _ in 0..4 {
+    strings = [""] + strings.flat_map(text => "07+-.eE x".char_list().map(char => "{text}{char}"))
+  }
+
+  expect_primitive_agreement((strings + ["inf", "Infinity", "NaN", "1_0", "١"]).map(tokens.quote))
 }
 
 // For each of these calls, more than one answer is plausible, so the steps have to say which.
