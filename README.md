@@ -50,7 +50,9 @@ Required parameters come first. There are no return types, variadic parameters o
 | `A \| B` | those of A and B, which have to differ | Chooses A or B as an overload is chosen |
 
 Values are written `undefined`, `null`, `true`, `-1.5`, `"text"`, `[1, 2]`, `{width: 2}` and
-`new Path`. A value is *missing* if it's left out or is `undefined`.
+`new Path`. A value is *missing* if it's left out or is `undefined`. Numbers are 64-bit floats, so a
+decimal is rounded as it's read, and they become strings as in JavaScript. The printed steps begin
+with the exact rules.
 
 ## How an overload is chosen
 

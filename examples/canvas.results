@@ -41,7 +41,7 @@ Canvas.line(1, [0, "ten"], "not a pen")
   1.    count is 3
   3.1.  select overload 1, line(layer: integer, points: list<number>, pen: Pen = {})
   6.1.  layer = 1
-  6.2.  TypeError: points[1]: "ten" isn't a finite decimal number (step 3 of converting to number)
+  6.2.  TypeError: points[1]: "ten" doesn't spell a number (step 3 of converting to number)
 
 Canvas.line(1, undefined, {})
   1.    count is 3

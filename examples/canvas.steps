@@ -1,6 +1,12 @@
 A value is missing if it is left out or is undefined.
 A TypeError ends all the steps in progress, so nothing is converted after one.
 
+Numbers:
+  1. A number is a finite 64-bit float (IEEE 754), and -0 is the same as 0.
+  2. A decimal is an optional + or -, one or more digits from 0 to 9 with at most one point before, among or after them, and an optional exponent. An exponent is e or E, an optional + or -, and one or more digits.
+  3. A string spells a number if all of it is a decimal that rounds to a finite float. It spells the nearest float, with ties going to even.
+  4. A number's spelling is what ECMAScript's Number::toString gives. It has the fewest significant digits that spell the number, and an exponent only if the number's size is below 0.000001 but not 0, or is at least 1e+21, as in 0, 1000000, -0.5, 1e-7 and 1.5e+21.
+
 To call Canvas.fill:
   1. Let count be the number of arguments, ignoring missing ones at the end.
   2. If count is 0, select overload 1 and go to step 6.
@@ -48,7 +54,7 @@ To call Canvas.line:
 To convert a value to number:
   1. Unless the value is a string, a number or a boolean, throw a TypeError.
   2. If the value is a boolean, replace true with 1 and false with 0.
-  3. If the value is a string, replace it with the finite decimal number that it spells, or throw a TypeError if it spells none.
+  3. If the value is a string, replace it with the number that it spells, or throw a TypeError if it spells none.
   4. Return the value.
 
 To convert a value to string | null:
@@ -62,7 +68,7 @@ To convert a value to string | null:
 To convert a value to string:
   1. Unless the value is a string, a number or a boolean, throw a TypeError.
   2. If the value is a boolean, replace it with "true" or "false".
-  3. If the value is a number, replace it with its shortest decimal spelling.
+  3. If the value is a number, replace it with its spelling.
   4. Return the value.
 
 To convert a value to null:
@@ -77,7 +83,7 @@ To convert a value to list<integer>:
 To convert a value to integer:
   1. Unless the value is a string, a number or a boolean, throw a TypeError.
   2. If the value is a boolean, replace true with 1 and false with 0.
-  3. If the value is a string, replace it with the finite decimal number that it spells, or throw a TypeError if it spells none.
+  3. If the value is a string, replace it with the number that it spells, or throw a TypeError if it spells none.
   4. Round the value toward 0 to a whole number.
   5. If the value is below -9007199254740991 or above 9007199254740991, throw a TypeError.
   6. Return the value.
@@ -85,7 +91,7 @@ To convert a value to integer:
 To convert a value to FillRule:
   1. Unless the value is a string, a number or a boolean, throw a TypeError.
   2. If the value is a boolean, replace it with "true" or "false".
-  3. If the value is a number, replace it with its shortest decimal spelling.
+  3. If the value is a number, replace it with its spelling.
   4. Unless the value is "nonzero" or "evenodd", throw a TypeError.
   5. Return the value.
 

@@ -185,7 +185,7 @@ fn execute(conversions: Conversions, step: Step, take value: Value, depth: Size)
     (:string_to_boolean, :string(text)) => :boolean(not text.is_empty())
     (:boolean_to_number, :boolean(truth)) => :number(if truth { 1.0 } else { 0.0 })
     (:string_to_number, :string(text)) => :number(text.to_float()
-      else fail Refusal { reason: "{value.literal()} isn't a finite decimal number" })
+      else fail Refusal { reason: "{value.literal()} doesn't spell a number" })
     (:boolean_to_string, :boolean(_)) | (:number_to_string, :number(_)) => :string(value.literal())
     (:drop_fraction, :number(number)) => :number(number.trunc())
     (:convert_items(type), :list(items)) => :list(convert_items(conversions, type, items, depth))

@@ -44,7 +44,7 @@ test "null converts only to null, and nothing else does" {
 
 test "a string has to spell a number to become one" {
   literal = each(`""`, `" 1"`, `"1px"`, `"nan"`, `"1e999"`)
-  expect outcome("number", literal) == "number step 3: x: {literal} isn't a finite decimal number"
+  expect outcome("number", literal) == "number step 3: x: {literal} doesn't spell a number"
 }
 
 test "nothing else converts to a primitive" {

@@ -10,11 +10,26 @@ const conventions = """
   A TypeError ends all the steps in progress, so nothing is converted after one.
   """
 
+// What the steps mean by a number, and by spelling one.
+const number_rules: List<Text> = [
+  "A number is a finite 64-bit float (IEEE 754), and -0 is the same as 0.",
+  "A decimal is an optional + or -, one or more digits from 0 to 9 with at most one point before, "
+    + "among or after them, and an optional exponent. "
+    + "An exponent is e or E, an optional + or -, and one or more digits.",
+  "A string spells a number if all of it is a decimal that rounds to a finite float. "
+    + "It spells the nearest float, with ties going to even.",
+  "A number's spelling is what ECMAScript's Number::toString gives. "
+    + "It has the fewest significant digits that spell the number, and an exponent only if the "
+    + "number's size is below 0.000001 but not 0, or is at least 1e+21, "
+    + "as in 0, 1000000, -0.5, 1e-7 and 1.5e+21.",
+]
+
 // A numbered step, and the substeps under it.
 data Item { text: Text, substeps: List<Text> = [] }
 
 pub fn write(generated: Program) -> Text {
-  var sections: List<Text> = [conventions]
+  numbers = section("Numbers:", number_rules.map(text => Item { text }))
+  var sections: List<Text> = [conventions, numbers]
   for name, operation in generated.operations { sections.push(operation_section(name, operation)) }
   for type, steps in generated.conversions { sections.push(conversion_section(type, steps)) }
   sections.join("\n\n") + "\n"
@@ -93,10 +108,10 @@ fn step_item(step: Step) -> Item {
     :string_to_boolean =>
       "If the value is a string, replace it with false if it is empty, or else true."
     :boolean_to_number => "If the value is a boolean, replace true with 1 and false with 0."
-    :string_to_number => "If the value is a string, replace it with the finite decimal number that "
-      + "it spells, or throw a TypeError if it spells none."
+    :string_to_number => "If the value is a string, replace it with the number that it spells, "
+      + "or throw a TypeError if it spells none."
     :boolean_to_string => `If the value is a boolean, replace it with "true" or "false".`
-    :number_to_string => "If the value is a number, replace it with its shortest decimal spelling."
+    :number_to_string => "If the value is a number, replace it with its spelling."
     :drop_fraction => "Round the value toward 0 to a whole number."
     :convert_items(type) =>
       "Replace each item, from first to last, with that item converted to {type}."
