@@ -263,3 +263,12 @@ test "the report shows real clashes, with their signatures, and covers all that 
     }
   }
 }
+
+test "defaults that double at each level are checked without delay" {
+  var draft = "record D40 \{}"
+  for level in 0..40 {
+    draft.add("record D{level} \{ a: D{level + 1} = \{}; b: D{level + 1} = \{}; }")
+  }
+
+  expect complaints(draft) == []
+}
