@@ -39,7 +39,8 @@ SPEC.md is a short brief, so these were decided here.
 - Overloads are numbered from 1 within their operation, in the order they're written.
 - `a?: T = value` means the same as `a: T = value`.
 - A default is converted like a passed value, so `= {}` gets the record's own defaults. The draft is
-  rejected if that conversion fails, or changes or drops anything that the default says.
+  rejected if that conversion fails, or changes or drops anything that the default says. A wrong
+  default is reported where it's declared, and not again at the defaults that would use it.
 - A record may contain itself, but a default that does so without end is rejected.
 - Types and values may be written up to 100 levels deep. Conversion, with defaults filled in, may go
   1,000 deep. Beyond that, a default rejects the draft and a sample call exits with 2.

@@ -44,6 +44,21 @@ pub fn for_draft(draft: Draft) -> Conversions {
   conversions
 }
 
+// Returns the same steps, except that a missing member stays missing and doesn't get its default.
+pub fn without_defaults(take conversions: Conversions) -> Conversions {
+  for _, edit steps in conversions {
+    for edit step in steps {
+      if edit step is :convert_members(bindings) {
+        for edit binding in bindings {
+          if binding.presence is :defaulted(_) { binding.presence = :optional }
+        }
+      }
+    }
+  }
+
+  conversions
+}
+
 pub fn binding_for(field: Field) -> Binding {
   Binding { name: field.name, type: field.type.spelling(), presence: field.presence }
 }

@@ -13,7 +13,7 @@ pub data StepNumber { type: Text, number: Int }
 pub type Slot = passed(Value) | defaulted(Value) | left_missing
 
 // Values nest less deeply than this, but a default that contains itself has no end.
-const depth_limit = 1000
+pub const depth_limit = 1000
 
 // The claims below are stated in these terms. Those about a parameter or a member take what was
 // `given` for it, which is undefined if it was left out.

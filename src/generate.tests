@@ -210,6 +210,11 @@ test "a default may not be changed by its conversion" {
     == [`the default for a would change to {width: 1} when converted to R`]
 }
 
+test "a wrong default is reported only where it's declared" {
+  expect complaints(`record R { a: null = 1; } interface I { f(r: R = {}); }`)
+    == ["the default for a doesn't convert to null: the value is a number"]
+}
+
 test "a default that contains itself is rejected" {
   expect complaints(each(`record R { a: R = {}; }`, `record R { a: list<R | null> = [{}, {}]; }`))
     == [

@@ -1,6 +1,7 @@
 // What can be wrong with the types and defaults in a draft that parses.
 import ./conversion { Conversions }
 import ./convert
+import ./depth { Measured }
 import ./draft { Draft, Field, Problem, Type }
 import ./value { Kind, Value }
 
@@ -49,21 +50,32 @@ fn union_faults(members: [Type], draft: Draft) -> List<Text> {
 }
 
 // A caller should never be refused because of a default, or get one that differs from what the
-// signature shows, as `flag: boolean = "false"` would.
+// signature shows, as `flag: boolean = "false"` would. Each default is checked once, where it's
+// declared, and isn't filled in to the others that use it.
 pub fn default_problems(draft: Draft, conversions: Conversions) -> List<Problem> {
-  var problems = List<Problem>()
+  unfilled = conversion.without_defaults(conversions)
+  var problems = List<Problem>(), measured = Measured()
   for field in draft.fields() {
     :defaulted(default) = field.presence else continue
-    fault = fault_in_default(field, default, conversions) else continue
+    fault = fault_in_default(field, default, conversions, unfilled, edit measured) else continue
     problems.push(Problem { offset: field.offset, message: "the default for {field.name} {fault}" })
   }
 
   problems
 }
 
-fn fault_in_default(field: Field, default: Value, conversions: Conversions) -> Text? {
+fn fault_in_default(
+  field: Field,
+  default: Value,
+  conversions: Conversions,
+  unfilled: Conversions,
+  edit measured: Measured,
+) -> Text? {
   type = field.type.spelling()
-  converted = convert.convert(conversions, type, default) catch failure {
+  converted = {
+    _ = depth.measure(conversions, edit measured, type, default)
+    convert.convert(unfilled, type, default)
+  } catch failure {
     return match failure {
       convert.Refusal(refusal) => {
         place = if refusal.path.is_empty() { "" } else { " at {field.name}{refusal.path}" }
@@ -77,7 +89,7 @@ fn fault_in_default(field: Field, default: Value, conversions: Conversions) -> T
   "would change to {converted.literal()} when converted to {type}"
 }
 
-// Whether all that was written is still there. A record may have gained members from its defaults.
+// Whether all that was written is still there.
 fn is_preserved(written: Value, converted: Value) -> Bool {
   match (written, converted) {
     (:list(before), :list(after)) => every index, item in before {
