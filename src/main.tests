@@ -116,3 +116,9 @@ test "a reader that goes away ends the tool with 141" with scenarios {
     expect process.wait_for_exit(1m) == 141
   })
 }
+
+test "a comment ends at a line that ends in CR alone" with scenarios {
+  with_draft("// A draft.\rinterface I \{ f(); f(); }\r", () => {
+    expect run_command("check draft").exit_code == 1
+  })
+}
