@@ -122,3 +122,25 @@ test "a comment ends at a line that ends in CR alone" with scenarios {
     expect run_command("check draft").exit_code == 1
   })
 }
+
+test "line ends and a byte-order mark change no output and no position" with scenarios {
+  mark = each("", "\u{feff}")
+  line_end = each("\n", "\r\n", "\r")
+  cases: List<(Text, Text)> = [
+    (canvas_draft.utf8_lossy(), canvas_calls.utf8_lossy()),
+    ("interface I \{ f(); f();\n// A comment.\n\n  f(); }", ""),
+    ("interface I \{ f(a); }", ""),
+    ("// A comment.\nenum E \{ \"a\nb\" }", ""),
+    ("interface I \{ f(); }", "I.g()"),
+    ("interface I \{ f(); }", "I.f() // A comment.\n\n I.g()"),
+  ]
+  with_draft("", () => {
+    for (draft, calls) in cases {
+      write_file("draft", draft)
+      plain = run_command("run draft", input: calls)
+
+      write_file("draft", mark + draft.replace("\n", line_end))
+      expect run_command("run draft", input: mark + calls.replace("\n", line_end)) == plain
+    }
+  })
+}
