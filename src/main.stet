@@ -36,8 +36,13 @@ fn describe(problems: [Problem], file_name: Str, text: Str) -> Text {
   lines.join("\n")
 }
 
+// The scanner's comments and positions know only LF, and nothing of a byte-order mark.
+fn normalize(text: Str) -> Text {
+  text.trim_prefix("\u{feff}").replace("\r\n", "\n").replace("\r", "\n")
+}
+
 fn load(file: cli.File) -> Program {
-  text = io.read_text(file.path())
+  text = normalize(io.read_text(file.path()))
   generate.generate(text) catch e {
     fail BadInput { report: describe(e.problems, file.text(), text), exit_code: exit_rejected }
   }
@@ -45,8 +50,9 @@ fn load(file: cli.File) -> Program {
 
 fn run_samples(generated: Program, calls: cli.File?) -> u8 {
   name = calls?.text() else "<stdin>"
-  text = io.reader_or_stdin(calls?.path()).read_all().into_text()
+  raw = io.reader_or_stdin(calls?.path()).read_all().into_text()
     else fail BadInput { report: "{name}: the calls aren't UTF-8", exit_code: exit_unusable }
+  text = normalize(raw)
   report = samples.run(generated, text) catch e {
     problem = Problem { offset: e.offset, message: e.message }
     fail BadInput { report: describe([problem], name, text), exit_code: exit_unusable }

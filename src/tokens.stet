@@ -7,11 +7,7 @@ const name_bytes = ascii_set_where(c => c is 'a'..='z' | 'A'..='Z' | '0'..='9' |
 // How deep a type or a value may nest. Without a limit, the stack would set one.
 pub const max_nesting = 100
 
-pub fn scanner(text: Str) -> Scanner {
-  var input = scan.new(text, scan.Comments { line: "//" })
-  _ = input.eat("\u{feff}")
-  input
-}
+pub fn scanner(text: Str) -> Scanner { scan.new(text, scan.Comments { line: "//" }) }
 
 // Skips spaces and comments, and returns the offset of what follows them.
 pub fn next_offset(edit input: Scanner) -> Size {
