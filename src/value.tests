@@ -54,3 +54,9 @@ test "nesting stops at the limit" {
   expect error_in("[".repeat(100) + "1" + "]".repeat(100)) == "none"
   expect error_in("[".repeat(5000)) == "102: this value is nested more than 100 deep"
 }
+
+test "half a surrogate pair is refused, and a whole one is read" {
+  expect error_in(each(`"\ud800"`, `"a\udfff"`, `"\ud83dA"`, `"\ude00\ud83d"`))
+    == "1: this string has half a surrogate pair"
+  expect parse(`"\ud83d\ude00\ufffd\\ud800"`) == :string("\u{1f600}\u{fffd}\\ud800")
+}
