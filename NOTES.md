@@ -37,6 +37,7 @@ SPEC.md is a short brief, so these were decided here.
   them. A group that's found at several argument counts is reported once, at the lowest.
 - A union gets a problem for each member whose kind an earlier member has.
 - Drafts and calls are UTF-8, with or without a byte-order mark. A line ends in LF, CR LF or CR.
+- Strings have JSON's escapes, except that half a surrogate pair, such as `"\ud800"`, is refused.
 - Overloads are numbered from 1 within their operation, in the order they're written.
 - `a?: T = value` means the same as `a: T = value`.
 - A default is converted like a passed value, so `= {}` gets the record's own defaults. The draft is

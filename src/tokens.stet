@@ -37,7 +37,13 @@ pub fn read_string(edit input: Scanner) -> Text {
     if input.next() is none | some('\n') { fail input.error_at(start, "this string isn't closed") }
   }
 
-  json.try_decode<Text>(input.text_since(start))
+  // Decoding would turn each of these into U+FFFD.
+  written = input.text_since(start)
+  if json.has_lone_surrogate(written) {
+    fail input.error_at(start, "this string has half a surrogate pair")
+  }
+
+  json.try_decode<Text>(written)
     else fail input.error_at(start, "this string has a bad escape or a control character")
 }
 
