@@ -1,3 +1,4 @@
+import tasks
 import ./drafts { SmallOverload, SmallType, SmallValue }
 import ./generate
 
@@ -62,4 +63,17 @@ test "defaults that make an argument too deep are an error, and not a TypeError"
     message: "an argument nests too deeply once its defaults are filled in",
     ..,
   }
+}
+
+// A list of 20,000 items takes about 1 MB, and `run` needs a few copies of it.
+fn expect_converts_in_16_mb(draft: Text, call: Text) {
+  limits = tasks.Limits { memory: 16 << 20 }
+  expect tasks.isolated(limits: limits, () => run(generate.generate(draft), call).refused) == 0
+}
+
+test "a long list deep inside records isn't held once for each of them" {
+  expect_converts_in_16_mb(
+    `record R { a?: R; items?: list<number>; } interface I { f(a: R); }`,
+    "I.f(" + "\{a: ".repeat(90) + "\{items: [" + "1,".repeat(20_000) + "]}" + "}".repeat(90) + ")",
+  )
 }
