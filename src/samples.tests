@@ -77,3 +77,23 @@ test "a long list deep inside records isn't held once for each of them" {
     "I.f(" + "\{a: ".repeat(90) + "\{items: [" + "1,".repeat(20_000) + "]}" + "}".repeat(90) + ")",
   )
 }
+
+table Wrapper | open: Str    | close: Str {
+  member      | `{a: `       | "}"
+  item        | `{b: [`      | "]}"
+  in_union    | `{c: `       | "}"
+  later_item  | `{c: [null,` | "]}"
+}
+
+// The long list is passed in a call, or is in a default, under any two wrappers taken in turn.
+test "the memory that a value takes doesn't grow with its depth" {
+  first = each(Wrapper.all)
+  second = each(Wrapper.all)
+  nested = (first.open + second.open).repeat(24)
+    + "\{items: [{"1,".repeat(20_000)}]}"
+    + (second.close + first.close).repeat(24)
+
+  record = `record R { a?: R; b?: list<R>; c?: R | list<R | null>; items?: list<number>; }`
+  (default, argument) = each((`{}`, nested[..]), (nested[..], ""))
+  expect_converts_in_16_mb("{record} interface I \{ f(a: R = {default}); }", "I.f({argument})")
+}
