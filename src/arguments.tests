@@ -7,7 +7,11 @@ fn converted(parameters: Str, arguments: [Value]) -> Converted {
 }
 
 test "nothing is converted after the first failure" {
-  found = converted("a: string, b: null, c: number, d: string", [:boolean(true), :list([]), :null])
+  found = converted("a: string, b: null, c: number, d: string", [
+    :boolean(true),
+    :list(Frozen.of([])),
+    :null,
+  ])
   expect found.slots == [:passed(:string("true"))]
   expect found.refusal?.reason == "the value is a list"
 }
@@ -24,7 +28,7 @@ test "a parameter that's marked optional may still have a default" {
 }
 
 test "a default isn't used for an empty value" {
-  empty: Value = each(:null, :boolean(false), :number(0.0), :string(""), :list([]))
+  empty: Value = each(:null, :boolean(false), :number(0.0), :string(""), :list(Frozen.of([])))
   expect converted("a: null | boolean | number | string | list<null> = 1", [empty]).slots
     == [:passed(empty)]
 }

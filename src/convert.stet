@@ -188,9 +188,11 @@ fn execute(conversions: Conversions, step: Step, take value: Value, depth: Size)
       else fail Refusal { reason: "{value.literal()} doesn't spell a number" })
     (:boolean_to_string, :boolean(_)) | (:number_to_string, :number(_)) => :string(value.literal())
     (:drop_fraction, :number(number)) => :number(number.trunc())
-    (:convert_items(type), :list(items)) => :list(convert_items(conversions, type, items, depth))
+    (:convert_items(type), :list(items)) => {
+      :list(Frozen.of(convert_items(conversions, type, items, depth)))
+    }
     (:convert_members(bindings), :record(members)) => {
-      :record(convert_members(conversions, bindings, members, depth))
+      :record(Frozen.of(convert_members(conversions, bindings, members, depth)))
     }
     (:convert_by_kind(routes), _) => {
       route = routes.first_where(route => route.kinds.has(value.kind()))

@@ -117,7 +117,10 @@ test "members are converted in their declared order, whichever are required" {
       }
     }
 
-    found = convert(conversions, "R", :record(members)).literal() catch Refusal(e) { e.path }
+    found = convert(conversions, "R", :record(Frozen.of(members))).literal() catch Refusal(e) {
+      e.path
+    }
+
     expect found == (refused.first() else "\{{kept.join(", ")}}")
   }
 }
@@ -132,6 +135,6 @@ test "a conversion may go 1,000 deep, and no deeper" {
   for level in 0..1000 { text.add("record D{level} \{ a: D{level + 1} = \{}; }") }
   conversions = conversion.for_draft(parse.read_draft("{text} record Subject \{ field: D0; }"))
 
-  expect convert(conversions, "D1", :record(Map())) succeeds
-  expect convert(conversions, "D0", :record(Map())) fails TooDeep {}
+  expect convert(conversions, "D1", :record(Frozen.of(Map()))) succeeds
+  expect convert(conversions, "D0", :record(Frozen.of(Map()))) fails TooDeep {}
 }

@@ -52,7 +52,7 @@ test "a call is sent by its count, and then by one argument's kind" {
   branches = plan([shape([:null, :list]), shape([:null, :string], optional: 1)]).branches
   expect select(branches, []) == :wrong_count
   expect select(branches, [:null, :undefined]) == :selected(1, 0, none)
-  expect select(branches, [:null, :list([])]) == :selected(0, 1, 0)
+  expect select(branches, [:null, :list(Frozen.of([]))]) == :selected(0, 1, 0)
   expect select(branches, [:null, :number(1.0)]) == :selected(1, 1, 2)
   expect select(branches, [:null, :null]) == :wrong_kind(1)
   expect select(branches, [:null, :null, :null]) == :wrong_count

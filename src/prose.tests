@@ -112,7 +112,7 @@ fn follow_step(pages: Pages, words: Str, substeps: [Sentence], value: Value) -> 
     :string(text) if words.contains("that it spells") =>
       :number(number_spelled(pages, text) else fail Thrown {})
     :list(items) if between(words, "that item converted to ", ".") is some(type) => {
-      :list(items.map(item => follow_conversion(pages, type, item)))
+      :list(Frozen.of(items.map(item => follow_conversion(pages, type, item))))
     }
     :record(members) if words.contains("a record of only the members") => {
       var defined = Map<Text, Value>()
@@ -122,7 +122,7 @@ fn follow_step(pages: Pages, words: Str, substeps: [Sentence], value: Value) -> 
         if member is not :undefined { defined[name] = member }
       }
 
-      :record(defined)
+      :record(Frozen.of(defined))
     }
     else => panic("can't follow {words} for {value.literal()}")
   }

@@ -2,14 +2,15 @@
 import scan { Scanner }
 import ./tokens
 
+// Lists and records are shared, so that handing on a value never copies all that's inside it.
 pub type Value =
   | undefined
   | null
   | boolean(Bool)
   | number(F64)
   | string(Text)
-  | list(List<Value>)
-  | record(Map<Text, Value>)
+  | list(Frozen<List<Value>>)
+  | record(Frozen<Map<Text, Value>>)
   | object(interface: Text)
 
 // What a check can learn about a value without converting it or looking inside it.
@@ -82,8 +83,13 @@ fn read_nested(edit input: Scanner, depth: Size) -> Value {
 
   if first is some('"') { return :string(tokens.read_string(edit input)) }
   if first is some('-' | '0'..='9') { return :number(read_number(edit input)) }
-  if input.eat("[") { return :list(read_until(edit input, "]", depth + 1)) }
-  if input.eat("\{") { return :record(read_members(edit input, depth + 1)) }
+  if input.eat("[") {
+    return :list(Frozen.of(read_until(edit input, "]", depth + 1)))
+  }
+
+  if input.eat("\{") {
+    return :record(Frozen.of(read_members(edit input, depth + 1)))
+  }
 
   start = input.offset()
   match tokens.read_name(edit input, "a value") {
