@@ -98,6 +98,8 @@ src/samples.stet):
   right, stopping at the first failure and no sooner.
 - Each parameter gets its own argument converted to its own type. It gets its default, converted
   likewise, exactly when the argument is missing and it has one.
+- A value goes through its type's steps once each, in order, and each step gets what the one before
+  it returned. A union's value is converted as the first substep that takes its kind says.
 - A list's items are converted once each, from first to last, stopping at the first failure, which
   is the one reported. The result has each item's conversion in that item's place.
 - A record's members are converted once each, in the order that its steps list them, stopping at
@@ -111,8 +113,7 @@ Only tested:
 - That every group is printed, with the right signatures, and that none has an overload to spare.
   Both are compared with models that try every set of overloads.
 - Which steps each type gets, including that a record's follow its declared order and which member a
-  union chooses. So are the passing of a value from step to step and what the other steps do, and
-  thus which values convert, and to what.
+  union sends each kind to. So is what the other steps do, and thus which values convert, and to what.
 - The checks on names, unions and defaults, the limits on depth, and the exit codes.
 - That the printed steps are the ones that run. A test follows the printed English on generated
   drafts and calls, and compares its step numbers and values with those from `run`.

@@ -43,6 +43,14 @@ pub spec fn converted_at(depth: Size) -> Int { convert_value(depth: depth).calls
 
 spec fn executed_at(depth: Size) -> Int { execute(depth: depth).calls.size }
 
+// Whether `value` is what the last of the first `count` steps returned, or `first` if that's none.
+spec fn comes_from(steps: [Step], count: Int, first: Value, value: Value, depth: Size) -> Bool {
+  (count == 0 and identical(value, first))
+    or (0 < count <= steps.size and any execute(_, step, _, inner) returned output {
+      inner == depth and identical(step, steps[count - 1]) and identical(value, output)
+    })
+}
+
 // The work at one depth adds nothing to the counts of the conversions that it's part of.
 spec fn stays_within(depth: Size) -> Bool {
   every outer: Size {
@@ -62,9 +70,22 @@ pub fn convert_argument(conversions: Conversions, binding: Binding, given: Value
 // `depth` counts the conversions that this one is part of. It's a parameter, and not a `max_depth`,
 // so that claims can tell the conversion of a value from those of its parts.
 fn convert_value(conversions: Conversions, type: Str, take value: Value, depth: Size) -> Value {
-  // With the claims on `execute`, this rules out converting a list's or a record's parts twice.
+  // The type's steps run once each, in order, each on what the one before it returned. With the
+  // claims on `execute`, this rules out converting a list's or a record's parts twice.
+  claim before execute(_, step, input, inner) {
+    index = executed_at(depth + 1)
+    inner > depth + 1
+      or (inner == depth + 1
+        and conversions.get(type) is some(all)
+        and index < all.size
+        and identical(step, all[index])
+        and comes_from(all, index, value, input, inner))
+  }
+
   claim if succeeds {
-    conversions.get(type) is some(all) and executed_at(depth + 1) == all.size
+    conversions.get(type) is some(all)
+      and executed_at(depth + 1) == all.size
+      and comes_from(all, all.size, value, result, depth + 1)
   }
 
   claim before convert_value(_, _, _, inner) { inner > depth }
@@ -74,8 +95,12 @@ fn convert_value(conversions: Conversions, type: Str, take value: Value, depth: 
   if depth >= depth_limit { fail TooDeep {} }
 
   steps = conversions.get(type) else panic("every type in the draft has its steps")
+  spec first = value
   var current = value
   for index, step in steps {
+    invariant executed_at(depth + 1) == index
+    invariant comes_from(steps, index, first, current, depth + 1)
+
     current = execute(conversions, step, current, depth + 1) catch Refusal(refusal) {
       fail Refusal { ..refusal, step: refusal.step else StepNumber { type, number: index + 1 } }
     }
@@ -165,6 +190,16 @@ fn execute(conversions: Conversions, step: Step, take value: Value, depth: Size)
     convert_members(conversions, bindings, members, depth) returns converted
       and result is :record(found)
       and identical(found, converted)
+  }
+
+  // A union's value is converted by the first route that takes its kind.
+  claim if succeeds and step is :convert_by_kind(routes) {
+    any at, route in routes {
+      route.kinds.has(value.kind())
+        and (every earlier in routes[..at] { not earlier.kinds.has(value.kind()) })
+        and convert_value(conversions, route.type, value, depth) returns converted
+        and identical(result, converted)
+    }
   }
 
   claim before convert_value(_, _, _, inner) { inner >= depth }
