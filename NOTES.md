@@ -9,7 +9,16 @@ SPEC.md is a short brief, so these were decided here.
 - **Is every clashing set of overloads listed?** No, since there can be exponentially many. Enough
   groups are listed that every clash has at least two of its overloads shown, and that taking out
   the last overload of each group leaves no clash. So a clash of two always has both shown. Changing
-  an overload, rather than taking it out, may uncover a clash that wasn't listed.
+  an overload, rather than taking it out, may uncover a clash that wasn't listed. Of `f(A, B)`,
+  `f(A, A)`, `f(B, C)` and `f(B, B)`, the report shows 1, 2 and 4. It never shows 3, though 1, 3
+  and 4 clash too. The alternative is to search every set when there are few overloads.
+- **Is there a limit on a value's size once its defaults are filled in?** No, only on its depth. If
+  each record has two members that default to the next, a call's result doubles with each record:
+  22 of them print 50 MB, and 30 would exhaust memory. `check` and `steps` don't fill defaults in,
+  so they accept such a draft at once. The alternative is to reject it above some size.
+- **What is a number?** A 64-bit float, read and spelled as the printed steps say. A decimal is
+  rounded without warning, even in a default, so `= 9007199254740993` is shown and used as
+  9007199254740992. The alternative is to reject a default that loses digits.
 - **What is a missing value?** One that's left out, or passed as `undefined`. The two mean the same
   everywhere, so `undefined` at the end of a call isn't counted as an argument.
 - **Are arguments converted before the overload is chosen?** No. Choosing only looks at the kind of

@@ -89,8 +89,8 @@ Proved about choosing, given the kinds that each parameter takes and each argume
 
 Proved about the groups of overloads that are found for a clash report (src/groups.stet):
 - Each group really clashes, and the reason that it has for each position is true.
-- Any overloads that clash among themselves include two that are in some group, and one that's the
-  last of a group. So taking out the last of each group leaves no clash.
+- Of any overloads that clash among themselves, at least two are shown, though maybe in different
+  groups, and one is the last of a group. So taking out the last of each group leaves no clash.
 
 Proved about converting, given the steps for each type (src/arguments.stet, src/convert.stet,
 src/samples.stet):
@@ -108,14 +108,19 @@ src/samples.stet):
 
 Only tested:
 - Parsing, which also refuses two members of one name, as the proof about a record's result assumes.
+- That the proved code is given each overload as it was declared: its place among the others, which
+  parameters are required, and their types and defaults.
 - The kinds of each type and value, and that every operation is checked for clashes. Which generated
   drafts are accepted, and where generated calls go, is compared with a model.
 - That every group is printed, with the right signatures, and that none has an overload to spare.
   Both are compared with models that try every set of overloads.
 - Which steps each type gets, including that a record's follow its declared order and which member a
-  union sends each kind to. So is what the other steps do, and thus which values convert, and to what.
-- The checks on names, unions and defaults, the limits on depth, and the exit codes.
+  union sends each kind to. So is what the other steps do, and thus which values convert, and to
+  what.
+- The checks on names, unions and defaults, the limits on depth, and the exit codes. Which defaults
+  are accepted is compared with converting each in full.
 - That the printed steps are the ones that run. A test follows the printed English on generated
-  drafts and calls, and compares its step numbers and values with those from `run`.
-- Size: 10,000 overloads of one operation, or a list of a million items, take about a second, or a
-  few seconds if thousands of the overloads clash.
+  drafts and calls, and compares its step numbers and values with those from `run`. It reads and
+  spells numbers by the printed rules.
+- Size: a list of a million items takes about a second. So do 10,000 overloads of one operation. If
+  they take many argument counts, or thousands of them clash, that can grow to ten seconds or more.
