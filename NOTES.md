@@ -1,30 +1,7 @@
 # Notes
 
 ## Open questions
-SPEC.md is a short brief, so these were decided here.
-
-- **Must one position separate all the candidates?** Yes. For each argument count, a single position
-  has to tell every candidate from every other. `f(string, string)`, `f(string, number)` and
-  `f(number, number)` are rejected together, though any two of them would be accepted.
-- **Is every clashing set of overloads listed?** No, since there can be exponentially many. Enough
-  groups are listed that every clash has at least two of its overloads shown, and that taking out
-  the last overload of each group leaves no clash. So a clash of two always has both shown. Changing
-  an overload, rather than taking it out, may uncover a clash that wasn't listed. Of `f(A, B)`,
-  `f(A, A)`, `f(B, C)` and `f(B, B)`, the report shows 1, 2 and 4. It never shows 3, though 1, 3
-  and 4 clash too. The alternative is to search every set when there are few overloads.
-- **Is there a limit on a value's size once its defaults are filled in?** No, only on its depth. If
-  each record has two members that default to the next, a call's result doubles with each record:
-  22 of them print 50 MB, and 30 would exhaust memory. `check` and `steps` don't fill defaults in,
-  so they accept such a draft at once. The alternative is to reject it above some size.
-- **What is a number?** A 64-bit float, read and spelled as the printed steps say. A decimal is
-  rounded without warning, even in a default, so `= 9007199254740993` is shown and used as
-  9007199254740992. The alternative is to reject a default that loses digits.
-- **What is a missing value?** One that's left out, or passed as `undefined`. The two mean the same
-  everywhere, so `undefined` at the end of a call isn't counted as an argument.
-- **Are arguments converted before the overload is chosen?** No. Choosing only looks at the kind of
-  one argument. So the candidates needn't agree on the types before that position, and a call that
-  matches no overload converts nothing.
-- **Are extra arguments ignored, as on the web?** No, the call is refused.
+None.
 
 ## Rules that must always hold
 1. Overloads that no argument position can distinguish are rejected, with the clashing signatures
@@ -37,14 +14,47 @@ SPEC.md is a short brief, so these were decided here.
    value that fails to convert.
 5. The steps that are executed on a sample call are the steps that are printed, under the same
    numbers.
+6. An instance is taken wherever any of its ancestors is asked for, and never where only a
+   descendant or an unrelated interface is.
+7. In an accepted draft, no value fits two candidates at the deciding position, or two members of a
+   union.
+8. A record with a parent converts exactly as if its inherited members were written out before its
+   own.
 
 ## Other rules
+- For each argument count, a single position has to tell every candidate from every other.
+  `f(string, string)`, `f(string, number)` and `f(number, number)` are rejected together, though any
+  two of them would be accepted.
+- Not every clashing set of overloads is listed. Enough groups are listed that every clash has at
+  least two of its overloads shown, and that taking out the last overload of each group leaves no
+  clash. Changing an overload, rather than taking it out, may uncover a clash that wasn't listed.
+- Choosing an overload converts nothing, so the candidates needn't agree on the types before the
+  deciding position. A call with extra arguments is refused.
+- A value that's left out and one that's passed as `undefined` mean the same everywhere.
+- A decimal is rounded without warning, even in a default, so `= 9007199254740993` is shown and used
+  as 9007199254740992.
+- A value's size has no limit once its defaults are filled in. Only its depth has.
 - A draft is checked in stages: syntax, names, unions, and then defaults and clashes together. It
   gets every problem of the first stage that has any, except that only one syntax error is shown,
   and clashes are listed as above.
 - A clash is reported as a group that needs every one of its overloads to clash, at the last of
   them. A group that's found at several argument counts is reported once, at the lowest.
-- A union gets a problem for each member whose kind an earlier member has.
+- A union gets a problem for each member that shares a value with an earlier one, naming the first.
+- Where an interface can't be told from its ancestor, the report's reason is an instance of the
+  descendant.
+- A parent is checked at the stage of names, and its problem is reported at the name of the
+  definition that has it. It's unknown (`there's no type named X`), or of another sort or built in,
+  as `list` and `list<T>` are too (`B can't inherit from A`). An enum with a parent is a syntax
+  error.
+- Each definition on a loop of parents, and no other, gets `A inherits from itself`. A parent of
+  another sort is no parent, so it closes no loop.
+- A member whose name an ancestor has gets `size is already declared in A`, naming the furthest such
+  ancestor. That's looked for only once every parent is sound, whether or not other names are.
+- An operation's steps are printed, and its problems reported, only for the interface that declares
+  it. A sample call to an inherited one has `(inherited from Node)` at the end of its first line.
+- Steps name the declared interface, and never its descendants. If any interface has a parent, a
+  section called Inheritance follows Numbers, with each one's parent in the order they're written.
+- A record's steps list its inherited members too, and the checks on defaults count them.
 - Drafts and calls are UTF-8, with or without a byte-order mark. A line ends in LF, CR LF or CR.
 - Strings have JSON's escapes, except that half a surrogate pair, such as `"\ud800"`, is refused.
 - Overloads are numbered from 1 within their operation, in the order they're written.
