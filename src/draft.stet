@@ -1,7 +1,11 @@
 // A draft as its editor wrote it. Each `offset` is a byte offset in the draft's text.
 import ./value { Kind, Value }
 
-pub data Draft { definitions: Map<Text, Definition> }
+// `parents` has an entry for each definition that names one, in the order they're written.
+pub data Draft { definitions: Map<Text, Definition>, parents: Map<Text, Parent> }
+
+// The offset is that of the definition that names this parent.
+pub data Parent { name: Text, is_built_in: Bool, offset: Size }
 
 pub type Definition =
   | enumeration(words: List<Text>)

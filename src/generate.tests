@@ -277,3 +277,37 @@ test "defaults that double at each level are checked without delay" {
 
   expect complaints(draft) == []
 }
+
+test "a parent may be defined anywhere, and has to be of its child's sort" {
+  expect complaints(`interface B : A {} record S : R {} interface A {} record R {}`) == []
+  expect complaints(`record R { a: X; } interface B : Y {} record S : Z {}`)
+    == ["X", "Y", "Z"].map(name => "there's no type named {name}")
+
+  (sort, other) = each(("record", "I"), ("interface", "R"))
+  parent = each(other, "E", "null", "boolean", "integer", "number", "string", "list", "list<R>")
+  expect complaints(`enum E { "a" } record R {} interface I {} ` + "{sort} B : {parent} \{}")
+    == ["B can't inherit from {parent}"]
+}
+
+test "a parent of another sort closes no loop" {
+  expect complaints(`interface A : B {} record B : A {}`)
+    == ["A can't inherit from B", "B can't inherit from A"]
+}
+
+// Each of four definitions has any of them as its parent, or none.
+test "each definition on a loop is reported, and no other" {
+  sort = each("record", "interface")
+  for code in 0..5.pow(4) {
+    parents = List.filled_by(4, at => code / 5.pow(at) % 5)
+    var text = "", expected = List<Text>()
+    for at, parent in parents {
+      text.add(if parent == 4 { "{sort} D{at} \{}" } else { "{sort} D{at} : D{parent} \{}" })
+
+      var reached: List<Int> = [parent]
+      for step in 0..4 { reached.push(parents.get(reached[step]) else 4) }
+      if reached.has(at) { expected.push("D{at} inherits from itself") }
+    }
+
+    expect complaints(text) == expected
+  }
+}

@@ -144,3 +144,21 @@ test "line ends and a byte-order mark change no output and no position" with sce
     }
   })
 }
+
+test "a loop of parents is reported at each definition on it" with scenarios {
+  draft = """
+    interface D : A \{}
+    interface A : B \{}
+    interface B : C \{}
+    interface C : A \{}
+    """
+  stderr = """
+    draft:2:11: A inherits from itself
+    draft:3:11: B inherits from itself
+    draft:4:11: C inherits from itself
+
+    """
+  with_draft(draft, () => {
+    expect run_command("check draft") == CommandResult { exit_code: 1, stderr }
+  })
+}

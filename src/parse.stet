@@ -1,40 +1,61 @@
 // Reads the text of a draft. It stops at the first mistake, with a scan.ParseError.
 import scan { Scanner }
-import ./draft { Definition, Draft, Field, Overload, Presence, Type }
+import ./draft { Definition, Draft, Field, Overload, Parent, Presence, Type }
 import ./tokens
 import ./value
 
 pub fn read_draft(text: Str) -> Draft {
   var input = tokens.scanner(text), definitions = Map<Text, Definition>()
+  var parents = Map<Text, Parent>()
   while input.skip_to_token() is not none {
     if tokens.eat_keyword(edit input, "enum") {
-      name = read_heading(edit input, definitions)
+      name = read_new_name(edit input, definitions)
+      input.expect_token("\{")
       definitions[name] = :enumeration(read_words(edit input))
     } else if tokens.eat_keyword(edit input, "record") {
-      name = read_heading(edit input, definitions)
+      name = read_heading(edit input, definitions, edit parents)
       definitions[name] = :record(read_members(edit input))
     } else if tokens.eat_keyword(edit input, "interface") {
-      name = read_heading(edit input, definitions)
+      name = read_heading(edit input, definitions, edit parents)
       definitions[name] = :interface(read_operations(edit input))
     } else {
       fail input.error("expected `enum`, `record` or `interface`")
     }
   }
 
-  Draft { definitions }
+  Draft { definitions, parents }
 }
 
-// Reads a definition's name and the brace after it.
-fn read_heading(edit input: Scanner, earlier: Map<Text, Definition>) -> Text {
+// Reads a record's or an interface's name, its parent if it has one, and the brace after them.
+fn read_heading(
+  edit input: Scanner,
+  earlier: Map<Text, Definition>,
+  edit parents: Map<Text, Parent>,
+) -> Text {
+  offset = tokens.next_offset(edit input)
+  name = read_new_name(edit input, earlier)
+  if input.eat_token(":") { parents[name] = read_parent(edit input, offset) }
+  input.expect_token("\{")
+  name
+}
+
+// A built-in type is read too, since it's refused only at the stage of names.
+fn read_parent(edit input: Scanner, offset: Size) -> Parent {
+  name = tokens.read_name(edit input, "a parent's name")
+  if name == "list" and input.skip_to_token() is some('<') {
+    return Parent { name: read_list_type(edit input, 0).spelling(), is_built_in: true, offset }
+  }
+
+  Parent { name, is_built_in: is_built_in(name), offset }
+}
+
+fn read_new_name(edit input: Scanner, earlier: Map<Text, Definition>) -> Text {
   start = tokens.next_offset(edit input)
   name = tokens.read_name(edit input, "a name")
-  if name == "list" or built_in(name) is not none {
-    fail input.error_at(start, "{name} is a built-in type")
-  }
+  if is_built_in(name) { fail input.error_at(start, "{name} is a built-in type") }
 
   if earlier.has(name) { fail input.error_at(start, "{name} is defined twice") }
 
-  input.expect_token("\{")
   name
 }
 
@@ -123,12 +144,18 @@ fn read_single_type(edit input: Scanner, depth: Size) -> Type {
 
   name = tokens.read_name(edit input, "a type")
   if name != "list" { return built_in(name) else :named(name) }
+  read_list_type(edit input, depth)
+}
 
+// Reads what follows the word `list`.
+fn read_list_type(edit input: Scanner, depth: Size) -> Type {
   input.expect_token("<")
   item = read_type(edit input, depth + 1)
   input.expect_token(">")
   :list(item)
 }
+
+fn is_built_in(name: Str) -> Bool { name == "list" or built_in(name) is not none }
 
 table built_in(name: Str) -> Type? {
   "null"    => :null

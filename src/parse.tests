@@ -39,6 +39,15 @@ test "a mistake is reported where it is" {
     == "1:27: a required parameter can't follow an optional one"
 }
 
+test "a record or an interface may name one parent, and an enum may not" {
+  draft = read_draft(`interface B:A{} enum E { "a" } record S : R {} record R {}`)
+  expect draft.parents.map((name, parent) => "{name} {parent.name}") == ["B A", "S R"]
+
+  expect error_in(`enum E : F { "a" }`) == "1:8: expected `\{`"
+  expect error_in(`interface C : A, B {}`) == "1:16: expected `\{`"
+  expect error_in(`record R : {}`) == "1:12: expected a parent's name"
+}
+
 test "nesting stops at the limit" {
   expect error_in("record R \{ a: " + "list<".repeat(100) + "null" + ">".repeat(100) + "; }")
     == "none"

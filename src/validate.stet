@@ -1,12 +1,12 @@
-// What can be wrong with the types and defaults in a draft that parses.
+// What can be wrong with the parents, types and defaults in a draft that parses.
 import ./conversion { Conversions }
 import ./convert
 import ./depth { Measured }
-import ./draft { Draft, Field, Problem, Type }
+import ./draft { Draft, Field, Parent, Problem, Type }
 import ./value { Kind, Value }
 
 pub fn name_problems(draft: Draft) -> List<Problem> {
-  var problems = List<Problem>()
+  var problems = parent_problems(draft)
   for field in draft.fields() {
     for part in field.type.parts() {
       if part is :named(name) and not draft.definitions.has(name) {
@@ -16,6 +16,54 @@ pub fn name_problems(draft: Draft) -> List<Problem> {
   }
 
   problems
+}
+
+fn parent_problems(draft: Draft) -> List<Problem> {
+  var problems = List<Problem>(), links = Map<Text, Text>()
+  for name, parent in draft.parents {
+    if fault_in_parent(name, parent, draft) is some(message) {
+      problems.push(Problem { offset: parent.offset, message })
+    } else {
+      links[name] = parent.name
+    }
+  }
+
+  looped = on_loops(links)
+  for name, parent in draft.parents {
+    if looped.has(name) {
+      problems.push(Problem { offset: parent.offset, message: "{name} inherits from itself" })
+    }
+  }
+
+  problems
+}
+
+fn fault_in_parent(name: Str, parent: Parent, draft: Draft) -> Text? {
+  if draft.definitions.get(parent.name) is some(definition) {
+    if draft.definition(name) is :record(_) and definition is :record(_) { return none }
+    if draft.definition(name) is :interface(_) and definition is :interface(_) { return none }
+  } else if not parent.is_built_in {
+    return "there's no type named {parent.name}"
+  }
+
+  "{name} can't inherit from {parent.name}"
+}
+
+// Returns the names that the links lead back to. Each link is followed just once.
+fn on_loops(links: Map<Text, Text>) -> Set<Text> {
+  var visited = Set<Text>(), looped = Set<Text>()
+  for start, _ in links {
+    var path = List<Text>(), name = copy start
+    while not visited.has(name) and links.get(name) is some(next) {
+      visited.add(name)
+      path.push(name)
+      name = next
+    }
+
+    if path.find(name) is some(entry) { looped.extend(path[entry..]) }
+  }
+
+  looped
 }
 
 // A union's member is chosen by the value's kind, as an overload is, so no two may share a kind.
