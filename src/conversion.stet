@@ -75,7 +75,10 @@ fn steps_for(type: Type, draft: Draft) -> List<Step> {
     :union(members) => union_steps(members, draft)
     :named(name) => match draft.definition(name) {
       :enumeration(words) => steps_for(:string, draft) + [:expect_word(words)]
-      :record(members) => [:expect_kind([:record]), :convert_members(members.map(binding_for))]
+      :record(_) => [
+        :expect_kind([:record]),
+        :convert_members(draft.members_of(name).map(binding_for)),
+      ]
       :interface(_) => [:expect_kind([:object(name)])]
     }
   }

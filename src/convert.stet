@@ -290,7 +290,8 @@ spec fn members_due(bindings: [Binding], members: Map<Text, Value>) -> [Binding]
   bindings.filter(binding => has_source(binding, member(members, binding)))
 }
 
-// The parser refuses a record that declares a name twice.
+// The parser refuses a record that declares a name twice, and `validate.name_problems` one that
+// declares a name that it inherits.
 spec fn has_distinct_names(bindings: [Binding]) -> Bool {
   every second in 0..bindings.size {
     every first in 0..second { bindings[first].name != bindings[second].name }

@@ -1,4 +1,5 @@
 // A draft as its editor wrote it. Each `offset` is a byte offset in the draft's text.
+import ./hierarchy { Hierarchy }
 import ./value { Kind, Value }
 
 // `parents` has an entry for each definition that names one, in the order they're written.
@@ -32,7 +33,7 @@ pub type Type =
 // A reason to reject a draft. Each detail is a line to show under the message.
 pub data Problem { offset: Size, message: Text, details: List<Text> = [] }
 
-// Returns every parameter and every member, in the order of their definitions.
+// Returns every parameter and every member once, in the order of the definitions that declare them.
 pub fn Draft.fields(self) -> List<Field> {
   var fields = List<Field>()
   for _, definition in @definitions {
@@ -51,6 +52,36 @@ pub fn Draft.fields(self) -> List<Field> {
 // The name has to be defined, which `validate.name_problems` checks first.
 pub fn Draft.definition(self, name: Str) -> read Definition {
   @definitions.get(name) else panic("the draft's names have been checked")
+}
+
+// This and `members_of` need sound parents, which `validate.name_problems` checks first.
+pub fn Draft.records(self) -> Hierarchy { @hierarchy_of(definition => definition is :record(_)) }
+
+fn Draft.hierarchy_of(self, is_wanted: fn(Definition) -> Bool) -> Hierarchy {
+  var names = List<Text>(), parents = Map<Text, Text>()
+  for name, definition in @definitions {
+    if not is_wanted(definition) { continue }
+    names.push(name)
+    if @parents.get(name) is some(parent) { parents[name] = parent.name }
+  }
+
+  Hierarchy(names, parents)
+}
+
+// Returns the members that a record declares itself.
+pub fn Draft.own_members(self, record: Str) -> [Field] {
+  :record(members) = @definition(record) else panic("a record's ancestors are records")
+  members
+}
+
+// Returns the members of a record's ancestors, the furthest first, and then its own.
+pub fn Draft.members_of(self, record: Str) -> List<Field> {
+  var lineage: List<Str> = [record]
+  while @parents.get(lineage[lineage.size - 1]) is some(parent) { lineage.push(parent.name) }
+
+  var members = List<Field>()
+  for name in reverse lineage { members.extend(@own_members(name)) }
+  members
 }
 
 // Returns the kinds of value that belong to a type, leaving out those that only convert to it.

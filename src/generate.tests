@@ -311,3 +311,52 @@ test "each definition on a loop is reported, and no other" {
     expect complaints(text) == expected
   }
 }
+
+// Each of four records has an earlier one as its parent, or none, and may declare `size`.
+test "a member whose name an ancestor has is reported, with the furthest such ancestor" {
+  parents = [-1, each(-1..1), each(-1..2), each(-1..3)]
+  for code in 0..16 {
+    declares = List.filled_by(4, at => code / 2.pow(at) % 2 == 1)
+    var text = "", expected = List<Text>()
+    for at in reverse 0..4 {
+      heading = if parents[at] < 0 { "R{at}" } else { "R{at} : R{parents[at]}" }
+      text.add("record {heading} \{ {if declares[at] { "size: number;" } else { "" }} }")
+
+      var furthest = at, ancestor = parents[at]
+      while ancestor >= 0 {
+        if declares[ancestor] { furthest = ancestor }
+        ancestor = parents[ancestor]
+      }
+
+      if declares[at] and furthest != at {
+        expected.push("size is already declared in R{furthest}")
+      }
+    }
+
+    expect complaints(text) == expected
+  }
+}
+
+test "a member that's declared again is looked for only once every parent is sound" {
+  draft = `record A { size: null; } record B : A { size: null; }`
+  expect complaints(draft + `interface I : I {}`) == ["I inherits from itself"]
+  expect complaints(draft + `interface I : A {}`) == ["I can't inherit from A"]
+  expect complaints(draft + `interface I : X {}`) == ["there's no type named X"]
+  expect complaints(draft + `interface I { f(a: X); }`)
+    == ["size is already declared in A", "there's no type named X"]
+}
+
+test "the checks on defaults count inherited members" {
+  records = `record A { a: null; } record B : A {}`
+  expect complaints(records + `interface I { f(b: B = {a: null}); }`) == []
+  expect complaints(records + `interface I { f(b: B = {}); }`)
+    == ["the default for b doesn't convert to B at b.a: a required value is missing"]
+  expect complaints(`record A { next: B = {}; } record B : A {}`) == [
+    "the default for next contains itself, or nests too deeply, once its own defaults are filled in",
+  ]
+}
+
+test "a wrong default isn't reported again for the records that inherit it" {
+  expect complaints(`record A { a: null = 1; } record B : A {} interface I { f(b: B = {}); }`)
+    == ["the default for a doesn't convert to null: the value is a number"]
+}

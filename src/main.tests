@@ -162,3 +162,15 @@ test "a loop of parents is reported at each definition on it" with scenarios {
     expect run_command("check draft") == CommandResult { exit_code: 1, stderr }
   })
 }
+
+test "a member that's declared again is reported at that member" with scenarios {
+  draft = """
+    record A \{ size: number = 1; }
+    record B : A \{}
+    record C : B \{ size: number = 2; }
+    """
+  with_draft(draft, () => {
+    expect run_command("check draft")
+      == CommandResult { exit_code: 1, stderr: "draft:3:16: size is already declared in A\n" }
+  })
+}

@@ -360,3 +360,38 @@ test "the printed steps say how numbers are rounded and spelled" {
 
   expect write(generated).contains(each("64-bit float", "-0 is", "1e+21", "1e-7", "e or E"))
 }
+
+table Member | form: Str {
+  required   | ": integer"
+  optional   | "?: list<Leaf>"
+  defaulted  | `: string | null = "d"`
+  nested     | ": list<Leaf> = []"
+}
+
+type Members = List<Member> where it.size <= 2
+
+test "a record's steps and results are as if its inherited members were written out first" (
+  levels: [Members; 3],
+  picks: [[u8; 6]; 4],
+) {
+  var bodies = List<Text>(), count = 0
+  for members in levels {
+    bodies.push(List.filled_by(members.size, at => "m{count + at}{members[at].form};").join(" "))
+    count += members.size
+  }
+
+  operation = `interface I { f(a: Leaf); }`
+  inherited = generate.generate(
+    "{operation} record Leaf : Middle \{ {bodies[2]} }"
+      + "record Root \{ {bodies[0]} } record Middle : Root \{ {bodies[1]} }"
+  )
+  written_out = generate.generate("{operation} record Leaf \{ {bodies.join(" ")} }")
+  expect pages_of(write(inherited)) == pages_of(write(written_out))
+
+  literals: List<Text> = ["undefined", "null", `"2.5"`, `[{m0: 1}]`]
+  for pick in picks {
+    given = List.filled_by(6, at => "m{5 - at}: {literals[Int(pick[at]) % literals.size]}")
+    call = "I.f(\{{given.join(", ")}})"
+    expect samples.run(inherited, call) == samples.run(written_out, call)
+  }
+}

@@ -3,10 +3,12 @@ import ./conversion { Conversions }
 import ./convert
 import ./depth { Measured }
 import ./draft { Draft, Field, Parent, Problem, Type }
+import ./hierarchy { Place }
 import ./value { Kind, Value }
 
 pub fn name_problems(draft: Draft) -> List<Problem> {
   var problems = parent_problems(draft)
+  if problems.is_empty() { problems = redeclared_members(draft) }
   for field in draft.fields() {
     for part in field.type.parts() {
       if part is :named(name) and not draft.definitions.has(name) {
@@ -64,6 +66,24 @@ fn on_loops(links: Map<Text, Text>) -> Set<Text> {
   }
 
   looped
+}
+
+// A record is followed by all its descendants, so the furthest ancestor that has a name stays in
+// `declarers` for as long as it matters.
+fn redeclared_members(draft: Draft) -> List<Problem> {
+  var problems = List<Problem>(), declarers = Map<Text, Place>()
+  for record, place in draft.records().places {
+    for member in draft.own_members(record) {
+      if declarers.get(member.name) is some(declarer) and place.is_within(declarer) {
+        message = "{member.name} is already declared in {declarer.name}"
+        problems.push(Problem { offset: member.offset, message })
+      } else {
+        declarers[member.name] = place
+      }
+    }
+  }
+
+  problems
 }
 
 // A union's member is chosen by the value's kind, as an overload is, so no two may share a kind.

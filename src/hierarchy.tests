@@ -1,0 +1,35 @@
+// The model climbs from parent to parent.
+fn descends(parents: Map<Text, Text>, name: Str, ancestor: Str) -> Bool {
+  name == ancestor or (parents.get(name) is some(parent) and descends(parents, parent, ancestor))
+}
+
+// Definition n has any earlier one as its parent, or none, as `picks[n]` says.
+fn expect_ancestry(picks: [Size], is_reversed: Bool) {
+  names = List.filled_by(picks.size, at => "D{at}")
+  var links = List<(Text, Text)>()
+  for at, pick in picks {
+    if pick % (at + 1) < at { links.push((names[at], names[pick % (at + 1)])) }
+  }
+
+  parents = Map.of_pairs(if is_reversed { links.reversed() } else { links })
+  places = Hierarchy(if is_reversed { names.reversed() } else { names }, parents).places
+  expect places.keys().sorted() == names.sorted()
+  for name, place in places {
+    for other, other_place in places {
+      expect place.is_within(other_place) == descends(parents, name, other)
+    }
+  }
+}
+
+test "a place is within its own and its ancestors', and no other, in every forest of six" {
+  is_reversed = each(false, true)
+  for code in 0..720 {
+    expect_ancestry([1, 1, 2, 6, 24, 120].map(weight => Size(code / weight)), is_reversed)
+  }
+}
+
+type Picks = List<Size> where it.size <= 40
+
+test "the same holds in larger forests" (picks: Picks, is_reversed: Bool) {
+  expect_ancestry(picks, is_reversed)
+}
