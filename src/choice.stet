@@ -1,8 +1,8 @@
 // Choosing among options by the kind of one value. An option is an overload at one argument
 // position, or a member of a union, and is given as the kinds that it takes as they are.
-import ./value { Kind }
+import ./value { Kind, fits, is_among }
 
-// Two options that take the same kind, so that a value of that kind can't tell them apart.
+// Two options that both take a value of this kind, so that it can't tell them apart.
 pub data Overlap { first: Size, second: Size, kind: Kind }
 
 // A value of any of these kinds goes to the option at this index.
@@ -11,7 +11,9 @@ pub data Check { kinds: List<Kind>, option: Size }
 pub spec fn are_apart(options: [List<Kind>]) -> Bool {
   every second in 0..options.size {
     every first in 0..second {
-      every kind in options[second] { not options[first].has(kind) }
+      every kind: Kind {
+        not (is_among(kind, options[first]) and is_among(kind, options[second]))
+      }
     }
   }
 }
@@ -20,14 +22,16 @@ pub fn find_overlap(options: [List<Kind>]) -> Overlap? {
   claim (result is none) == are_apart(options)
   claim if result is some(overlap) {
     overlap.first < overlap.second < options.size
-      and options[overlap.first].has(overlap.kind)
-      and options[overlap.second].has(overlap.kind)
+      and is_among(overlap.kind, options[overlap.first])
+      and is_among(overlap.kind, options[overlap.second])
   }
 
   for second, kinds in options {
     for kind in kinds {
       for first in 0..second {
-        if options[first].has(kind) { return Overlap { first, second, kind } }
+        for taken in options[first] {
+          if kind.overlaps(taken) { return Overlap { first, second, kind: kind.narrower(taken) } }
+        }
       }
     }
   }
@@ -35,12 +39,98 @@ pub fn find_overlap(options: [List<Kind>]) -> Overlap? {
   none
 }
 
+// Pairs each kind of each option with the first earlier option that it overlaps, if any.
+pub fn all_overlaps(options: [List<Kind>]) -> List<Overlap> {
+  claim result.is_empty() == are_apart(options)
+
+  var overlaps = List<Overlap>(), takers = Takers()
+  for second, kinds in options {
+    invariant overlaps.is_empty() == are_apart(options[..second])
+    invariant every taken in takers.all {
+      taken.option < second and options[taken.option].has(taken.kind)
+    }
+
+    invariant every done in 0..second {
+      every kind in options[done] { takers.all.has(Taken { kind, option: done }) }
+    }
+
+    overlaps.append(kinds.filter_map(kind => takers.overlap_with(kind, second)))
+    for kind in kinds { takers.add(kind, second) }
+  }
+
+  overlaps
+}
+
+// One of the kinds that an option takes.
+pub data Taken { kind: Kind, option: Size }
+
+// The kinds that the options so far take. A kind that has no descendants, and hasn't been seen, can
+// only overlap those that have some, so most kinds needn't be compared with all the others.
+pub type Takers {
+  pub readonly all: List<Taken> = [],
+  with_descendants: List<Taken> = [],
+  seen: Set<Int> = Set(),
+}
+  claim every taken in @with_descendants { @all.has(taken) }
+  claim every taken in @all {
+    @seen.has(key(taken.kind)) and (not has_descendants(taken.kind) or @with_descendants.has(taken))
+  }
+
+pub fn Takers.new() -> Takers { Takers {} }
+
+pub fn Takers.add(edit self, kind: Kind, option: Size) {
+  claim @all == old @all + [Taken { kind, option }]
+
+  @all.push(Taken { kind, option })
+  if has_descendants(kind) { @with_descendants.push(Taken { kind, option }) }
+  @seen.add(key(kind))
+}
+
+// Finds the first option so far that overlaps a kind of the option `second`.
+pub fn Takers.overlap_with(self, kind: Kind, second: Size) -> Overlap? {
+  claim if result is none {
+    every taken in @all {
+      every given: Kind { not (fits(given, kind) and fits(given, taken.kind)) }
+    }
+  }
+
+  claim if result is some(overlap) {
+    overlap.second == second and fits(overlap.kind, kind) and any taken in @all {
+      taken.option == overlap.first and fits(overlap.kind, taken.kind)
+    }
+  }
+
+  rivals = if has_descendants(kind) or @seen.has(key(kind)) {
+    @all[..]
+  } else {
+    @with_descendants[..]
+  }
+
+  rival = try rivals.first_where(taken => kind.overlaps(taken.kind))
+  Overlap { first: rival.option, second, kind: kind.narrower(rival.kind) }
+}
+
+fn has_descendants(kind: Kind) -> Bool { kind is :object(place) and place.descendants > 0 }
+
+fn key(kind: Kind) -> Int {
+  match kind {
+    :object(place) => place.number
+    :missing => -1
+    :null => -2
+    :boolean => -3
+    :number => -4
+    :string => -5
+    :list => -6
+    :record => -7
+  }
+}
+
 // These kinds can be converted to one another. One that no option takes goes to the option that
 // takes the earliest of them.
 pub const primitives: [Kind; 3] = [:string, :number, :boolean]
 
 spec fn is_taken(options: [List<Kind>], kind: Kind) -> Bool {
-  any kinds in options { kinds.has(kind) }
+  any kinds in options { is_among(kind, kinds) }
 }
 
 // The kind that a value is treated as. This spells out the order, so that it checks `primitives`.
@@ -61,19 +151,23 @@ pub fn checks_for(options: [List<Kind>]) -> List<Check> {
   // lead to such an option.
   claim every kind: Kind {
     if is_taken(options, treated_as(options, kind)) {
-      any check in result { check.kinds.has(kind) }
+      any check in result { is_among(kind, check.kinds) }
     }
   }
 
   claim every check in result {
-    every kind in check.kinds { options[check.option].has(treated_as(options, kind)) }
+    every kind: Kind {
+      if is_among(kind, check.kinds) { is_among(treated_as(options, kind), options[check.option]) }
+    }
   }
 
   var checks = List<Check>()
   for option, kinds in options {
     invariant every done in 0..option {
-      every kind in options[done] {
-        any check in checks { check.kinds.has(kind) }
+      every kind: Kind {
+        if is_among(kind, options[done]) {
+          any check in checks { is_among(kind, check.kinds) }
+        }
       }
     }
 
@@ -86,7 +180,7 @@ pub fn checks_for(options: [List<Kind>]) -> List<Check> {
 
 fn fallback(options: [List<Kind>]) -> Check? {
   claim every kind: Kind {
-    (result is some(check) and check.kinds.has(kind))
+    (result is some(check) and is_among(kind, check.kinds))
       == (not is_taken(options, kind) and is_taken(options, treated_as(options, kind)))
   }
 
@@ -101,10 +195,10 @@ fn fallback(options: [List<Kind>]) -> Check? {
 }
 
 fn option_taking(options: [List<Kind>], kind: Kind) -> Size? {
-  options.find_where(kinds => kinds.has(kind))
+  options.find_where(kinds => kind.is_one_of(kinds))
 }
 
 // Returns the index of the first check that a value of this kind passes.
 pub fn first_passed(checks: [Check], kind: Kind) -> Size? {
-  checks.find_where(check => check.kinds.has(kind))
+  checks.find_where(check => kind.is_one_of(check.kinds))
 }

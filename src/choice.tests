@@ -1,3 +1,11 @@
+import ./hierarchy { Hierarchy }
+
+// A and B are unrelated, and C and D are children of A.
+fn instance(interface: Str) -> Kind {
+  parents: Map<Text, Text> = Map.of_pairs([("C", "A"), ("D", "A")])
+  :object(Hierarchy(["A", "B", "C", "D"], parents).place(interface))
+}
+
 fn chosen(options: [List<Kind>], kind: Kind) -> Size? {
   checks = checks_for(options)
   checks[try first_passed(checks, kind)].option
@@ -5,17 +13,17 @@ fn chosen(options: [List<Kind>], kind: Kind) -> Size? {
 
 test "options overlap only if two of them share a kind" {
   expect find_overlap([]) is none
-  expect find_overlap([[:string, :string], [:object("A")], [:object("B"), :null]]) is none
+  expect find_overlap([[:string, :string], [instance("A")], [instance("B"), :null]]) is none
   expect find_overlap([[:list], [:string, :null], [:number, :null]])
     == some(Overlap { first: 1, second: 2, kind: :null })
 }
 
 test "a value goes to the option that takes its kind" {
-  options: List<List<Kind>> = [[:string], [:boolean, :null], [:object("A")]]
+  options: List<List<Kind>> = [[:string], [:boolean, :null], [instance("A")]]
   expect chosen(options, :boolean) == 1
   expect chosen(options, :null) == 1
-  expect chosen(options, :object("A")) == 2
-  expect chosen(options, :object("B")) is none
+  expect chosen(options, instance("A")) == 2
+  expect chosen(options, instance("B")) is none
 }
 
 test "a primitive that no option takes goes to a string, else a number, else a boolean" {
@@ -28,4 +36,16 @@ test "a primitive that no option takes goes to a string, else a number, else a b
 
 test "no other kind falls back" {
   expect chosen([[:string], [:number]], each(:missing, :null, :list, :record)) is none
+}
+
+test "an interface overlaps its ancestor, at the descendant, and not its sibling" {
+  (a, c, d) = (instance("A"), instance("C"), instance("D"))
+  expect find_overlap([[c], [d], [instance("B")]]) is none
+  expect find_overlap([[a], [c]]) == some(Overlap { first: 0, second: 1, kind: c })
+  expect find_overlap([[c], [a]]) == some(Overlap { first: 0, second: 1, kind: c })
+}
+
+test "an instance goes to the option that takes its ancestor, and never the reverse" {
+  expect chosen([[instance("B")], [instance("A")]], instance("C")) == 1
+  expect chosen([[instance("C")], [:string]], instance(each("A", "B", "D", "Undefined"))) is none
 }

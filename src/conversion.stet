@@ -2,10 +2,12 @@
 // them and the convert module executes them.
 import ./choice
 import ./draft { Draft, Field, Presence, Type }
+import ./hierarchy { Hierarchy }
 import ./value { Kind }
 
-// The steps for each type, by its spelling. Steps refer to other types in the same way.
-pub type Conversions = Map<Text, List<Step>>
+// The steps for each type, by its spelling. Steps refer to other types in the same way, and name an
+// interface without its descendants, which `interfaces` knows.
+pub data Conversions { steps: Map<Text, List<Step>>, interfaces: Hierarchy }
 
 // Each step either fails, or passes a value on to the next.
 pub type Step =
@@ -33,20 +35,21 @@ pub data Route { kinds: List<Kind>, type: Text }
 pub const max_safe_integer = (1 << 53) - 1
 
 pub fn for_draft(draft: Draft) -> Conversions {
-  var conversions = Conversions()
+  interfaces = draft.interfaces()
+  var steps = Map<Text, List<Step>>()
   for field in draft.fields() {
     for type in field.type.parts() {
       spelling = type.spelling()
-      if not conversions.has(spelling) { conversions[spelling] = steps_for(type, draft) }
+      if not steps.has(spelling) { steps[spelling] = steps_for(type, draft, interfaces) }
     }
   }
 
-  conversions
+  Conversions { steps, interfaces }
 }
 
 // Returns the same steps, except that a missing member stays missing and doesn't get its default.
 pub fn without_defaults(take conversions: Conversions) -> Conversions {
-  for _, edit steps in conversions {
+  for _, edit steps in conversions.steps {
     for edit step in steps {
       if edit step is :convert_members(bindings) {
         for edit binding in bindings {
@@ -63,29 +66,29 @@ pub fn binding_for(field: Field) -> Binding {
   Binding { name: field.name, type: field.type.spelling(), presence: field.presence }
 }
 
-fn steps_for(type: Type, draft: Draft) -> List<Step> {
+fn steps_for(type: Type, draft: Draft, interfaces: Hierarchy) -> List<Step> {
   expect_primitive = Step.expect_kind(copy choice.primitives[..])
   match type {
     :null => [:expect_kind([:null])]
     :boolean => [expect_primitive, :number_to_boolean, :string_to_boolean]
     :number => [expect_primitive, :boolean_to_number, :string_to_number]
-    :integer => steps_for(:number, draft) + [:drop_fraction, :expect_safe_integer]
+    :integer => steps_for(:number, draft, interfaces) + [:drop_fraction, :expect_safe_integer]
     :string => [expect_primitive, :boolean_to_string, :number_to_string]
     :list(item) => [:expect_kind([:list]), :convert_items(item.spelling())]
-    :union(members) => union_steps(members, draft)
+    :union(members) => union_steps(members, draft, interfaces)
     :named(name) => match draft.definition(name) {
-      :enumeration(words) => steps_for(:string, draft) + [:expect_word(words)]
+      :enumeration(words) => steps_for(:string, draft, interfaces) + [:expect_word(words)]
       :record(_) => [
         :expect_kind([:record]),
         :convert_members(draft.members_of(name).map(binding_for)),
       ]
-      :interface(_) => [:expect_kind([:object(name)])]
+      :interface(_) => [:expect_kind([:object(interfaces.place(name))])]
     }
   }
 }
 
-fn union_steps(members: [Type], draft: Draft) -> List<Step> {
-  checks = choice.checks_for(members.map(member => draft.kinds_of(member)))
+fn union_steps(members: [Type], draft: Draft, interfaces: Hierarchy) -> List<Step> {
+  checks = choice.checks_for(members.map(member => draft.kinds_of(member, interfaces)))
   routes = checks.map(check => Route { kinds: check.kinds, type: members[check.option].spelling() })
   [:expect_kind(routes.flat_map(route => route.kinds)), :convert_by_kind(routes)]
 }

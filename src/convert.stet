@@ -1,7 +1,7 @@
 // Executes conversion steps on a value.
 import ./conversion { Binding, Conversions, Step }
 import ./draft { Presence }
-import ./value { Value }
+import ./value { Value, is_among }
 
 // Why a value couldn't be converted. `path` leads from that value to the part at fault, as in
 // "[2].width", and `step` is the innermost conversion step that was running.
@@ -76,14 +76,14 @@ fn convert_value(conversions: Conversions, type: Str, take value: Value, depth: 
     index = executed_at(depth + 1)
     inner > depth + 1
       or (inner == depth + 1
-        and conversions.get(type) is some(all)
+        and conversions.steps.get(type) is some(all)
         and index < all.size
         and identical(step, all[index])
         and comes_from(all, index, value, input, inner))
   }
 
   claim if succeeds {
-    conversions.get(type) is some(all)
+    conversions.steps.get(type) is some(all)
       and executed_at(depth + 1) == all.size
       and comes_from(all, all.size, value, result, depth + 1)
   }
@@ -94,7 +94,7 @@ fn convert_value(conversions: Conversions, type: Str, take value: Value, depth: 
 
   if depth >= depth_limit { fail TooDeep {} }
 
-  steps = conversions.get(type) else panic("every type in the draft has its steps")
+  steps = conversions.steps.get(type) else panic("every type in the draft has its steps")
   spec first = value
   var current = value
   for index, step in steps {
@@ -192,11 +192,19 @@ fn execute(conversions: Conversions, step: Step, take value: Value, depth: Size)
       and identical(found, converted)
   }
 
+  // A check of the kind passes just the values that fit, and leaves them as they are.
+  claim if step is :expect_kind(kinds) {
+    succeeds == is_among(value.kind(conversions.interfaces), kinds)
+  }
+
+  claim if succeeds and step is :expect_kind(_) { identical(result, value) }
+
   // A union's value is converted by the first route that takes its kind.
   claim if succeeds and step is :convert_by_kind(routes) {
+    kind = value.kind(conversions.interfaces)
     any at, route in routes {
-      route.kinds.has(value.kind())
-        and (every earlier in routes[..at] { not earlier.kinds.has(value.kind()) })
+      is_among(kind, route.kinds)
+        and (every earlier in routes[..at] { not is_among(kind, earlier.kinds) })
         and convert_value(conversions, route.type, value, depth) returns converted
         and identical(result, converted)
     }
@@ -207,8 +215,10 @@ fn execute(conversions: Conversions, step: Step, take value: Value, depth: Size)
   claim if succeeds { convert_value never failed }
 
   match (step, value) {
-    (:expect_kind(kinds), _) if not kinds.has(value.kind()) => {
-      fail Refusal { reason: "the value is {value.kind().phrase()}" }
+    (:expect_kind(kinds), _) => {
+      kind = value.kind(conversions.interfaces)
+      if not kind.is_one_of(kinds) { fail Refusal { reason: "the value is {kind.phrase()}" } }
+      value
     }
     (:expect_word(words), :string(word)) if not words.has(word) => {
       fail Refusal { reason: "{value.literal()} isn't one of the allowed strings" }
@@ -230,7 +240,8 @@ fn execute(conversions: Conversions, step: Step, take value: Value, depth: Size)
       :record(Frozen.of(convert_members(conversions, bindings, members, depth)))
     }
     (:convert_by_kind(routes), _) => {
-      route = routes.first_where(route => route.kinds.has(value.kind()))
+      kind = value.kind(conversions.interfaces)
+      route = routes.first_where(route => kind.is_one_of(route.kinds))
         else panic("the step before this one refuses the other kinds")
       convert_value(conversions, route.type, value, depth)
     }

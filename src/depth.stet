@@ -19,7 +19,7 @@ pub fn measure(
   if depth >= convert.depth_limit { fail TooDeep {} }
 
   var below: Size = 0
-  for step in conversions.get(type) else panic("every type in the draft has its steps") {
+  for step in conversions.steps.get(type) else panic("every type in the draft has its steps") {
     match (step, value) {
       (:convert_items(item_type), :list(items)) => for item in items {
         below = max(below, measure(conversions, edit measured, item_type, item, depth + 1))
@@ -37,7 +37,8 @@ pub fn measure(
         }
       }
       (:convert_by_kind(routes), _) => {
-        route = routes.first_where(route => route.kinds.has(value.kind())) else continue
+        kind = value.kind(conversions.interfaces)
+        route = routes.first_where(route => kind.is_one_of(route.kinds)) else continue
         below = measure(conversions, edit measured, route.type, value, depth + 1)
       }
       else => {}

@@ -1,7 +1,8 @@
 // Expands overloads by argument count, and finds the position that tells each count's candidates
 // apart. Overloads and positions are counted from 0 here, and from 1 in what's printed.
 import ./choice { Check }
-import ./value { Kind, Value }
+import ./hierarchy { Hierarchy }
+import ./value { Kind, Value, is_among }
 
 // All that choosing needs to know about an overload: the kinds of each parameter's type, and how
 // many parameters at the start are required.
@@ -26,7 +27,7 @@ pub spec fn is_candidate(shape: Shape, count: Int) -> Bool {
 pub spec fn expects(shape: Shape, count: Int, position: Int, kind: Kind) -> Bool {
   is_candidate(shape, count)
     and 0 <= position < count
-    and (shape.parameters[position].has(kind)
+    and (is_among(kind, shape.parameters[position])
       or (kind is :missing and position >= shape.required and position != count - 1))
 }
 
@@ -84,7 +85,9 @@ spec fn is_faithful(decision: Decision, shapes: [Shape], count: Int) -> Bool {
       and every check in checks {
         check.option < shapes.size
           and is_candidate(shapes[check.option], count)
-          and every kind in check.kinds { receives(shapes, check.option, count, position, kind) }
+          and every kind: Kind {
+            if is_among(kind, check.kinds) { receives(shapes, check.option, count, position, kind) }
+          }
       }
       and every overload in 0..shapes.size {
         every kind: Kind {
@@ -100,8 +103,8 @@ spec fn receives(shapes: [Shape], overload: Int, count: Int, position: Int, kind
 }
 
 spec fn sends(checks: [Check], kind: Kind, overload: Int) -> Bool {
-  (any check in checks { check.kinds.has(kind) }) and every check in checks {
-    if check.kinds.has(kind) { check.option == overload }
+  (any check in checks { is_among(kind, check.kinds) }) and every check in checks {
+    if is_among(kind, check.kinds) { check.option == overload }
   }
 }
 
@@ -110,7 +113,9 @@ pub fn Shape.takes(self, count: Size) -> Bool { @required <= count <= @parameter
 // Returns the kinds that this overload expects at a position, in a call with `count` arguments.
 pub fn Shape.kinds_at(self, count: Size, position: Size) -> List<Kind> {
   require position < count
-  claim every kind: Kind { result.has(kind) == expects(self, count, position, kind) }
+  claim every kind: Kind {
+    is_among(kind, result) == expects(self, count, position, kind)
+  }
 
   if not @takes(count) { return [] }
 
@@ -196,14 +201,14 @@ pub fn argument_count(arguments: [Value]) -> Size {
 }
 
 // Looks at the kind of at most one argument, and converts none.
-pub fn select(branches: [Branch], arguments: [Value]) -> Selection {
+pub fn select(branches: [Branch], arguments: [Value], interfaces: Hierarchy) -> Selection {
   count = argument_count(arguments)
   branch = branches.find_where(each_branch => each_branch.count == count) else return :wrong_count
   match branches[branch].decision {
     :only(overload) => :selected(overload, branch, none)
     :by_argument(position, checks) => {
-      check =
-        choice.first_passed(checks, arguments[position].kind()) else return :wrong_kind(branch)
+      kind = arguments[position].kind(interfaces)
+      check = choice.first_passed(checks, kind) else return :wrong_kind(branch)
       :selected(checks[check].option, branch, check)
     }
   }
@@ -214,20 +219,31 @@ pub fn select(branches: [Branch], arguments: [Value]) -> Selection {
 pub proof fn a_fitting_call_reaches_its_overload(
   shapes: [Shape],
   arguments: [Value],
+  interfaces: Hierarchy,
   overload: Size,
 ) {
   require overload < shapes.size and plan(shapes).clashes.is_empty()
   require is_candidate(shapes[overload], argument_count(arguments))
   require every position in 0..argument_count(arguments) {
-    expects(shapes[overload], argument_count(arguments), position, arguments[position].kind())
+    expects(
+      shapes[overload],
+      argument_count(arguments),
+      position,
+      arguments[position].kind(interfaces),
+    )
   }
 
-  claim select(plan(shapes).branches, arguments) is :selected(found, _, _) and found == overload
+  claim select(plan(shapes).branches, arguments, interfaces) is :selected(found, _, _)
+    and found == overload
 }
 
-pub proof fn the_selected_overload_takes_the_count(shapes: [Shape], arguments: [Value]) {
+pub proof fn the_selected_overload_takes_the_count(
+  shapes: [Shape],
+  arguments: [Value],
+  interfaces: Hierarchy,
+) {
   claim if plan(shapes) returns made {
-    if select(made.branches, arguments) is :selected(found, _, _) {
+    if select(made.branches, arguments, interfaces) is :selected(found, _, _) {
       found < shapes.size and is_candidate(shapes[found], argument_count(arguments))
     }
   }
@@ -237,6 +253,7 @@ pub proof fn the_selected_overload_takes_the_count(shapes: [Shape], arguments: [
 pub proof fn the_leftmost_separating_position_decides(
   shapes: [Shape],
   arguments: [Value],
+  interfaces: Hierarchy,
   position: Size,
   overload: Size,
 ) {
@@ -245,18 +262,23 @@ pub proof fn the_leftmost_separating_position_decides(
   require has_rivals(shapes, count) and is_deciding(shapes, count, position)
 
   claim if plan(shapes) returns made {
-    (select(made.branches, arguments) is :selected(found, _, _) and found == overload)
-      == receives(shapes, overload, count, position, arguments[position].kind())
+    (select(made.branches, arguments, interfaces) is :selected(found, _, _) and found == overload)
+      == receives(shapes, overload, count, position, arguments[position].kind(interfaces))
   }
 }
 
-pub proof fn a_sole_candidate_gets_every_call(shapes: [Shape], arguments: [Value], overload: Size) {
+pub proof fn a_sole_candidate_gets_every_call(
+  shapes: [Shape],
+  arguments: [Value],
+  interfaces: Hierarchy,
+  overload: Size,
+) {
   spec count = argument_count(arguments)
 
   require overload < shapes.size and is_candidate(shapes[overload], count)
   require not has_rivals(shapes, count)
 
   claim if plan(shapes) returns made {
-    select(made.branches, arguments) is :selected(found, _, _) and found == overload
+    select(made.branches, arguments, interfaces) is :selected(found, _, _) and found == overload
   }
 }

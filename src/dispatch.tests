@@ -8,6 +8,10 @@ fn position_used(shapes: [Shape], count: Size) -> Size? {
   position
 }
 
+fn selection(branches: [Branch], arguments: [Value]) -> Selection {
+  select(branches, arguments, Hierarchy([], Map()))
+}
+
 test "an overload has a branch for each count that it takes, and other counts have none" {
   found = plan([shape([:string, :list, :null, :null], optional: 2), shape([])])
   expect found.clashes == []
@@ -50,15 +54,15 @@ test "only the missing arguments at the end aren't counted" {
 
 test "a call is sent by its count, and then by one argument's kind" {
   branches = plan([shape([:null, :list]), shape([:null, :string], optional: 1)]).branches
-  expect select(branches, []) == :wrong_count
-  expect select(branches, [:null, :undefined]) == :selected(1, 0, none)
-  expect select(branches, [:null, :list(Frozen.of([]))]) == :selected(0, 1, 0)
-  expect select(branches, [:null, :number(1.0)]) == :selected(1, 1, 2)
-  expect select(branches, [:null, :null]) == :wrong_kind(1)
-  expect select(branches, [:null, :null, :null]) == :wrong_count
+  expect selection(branches, []) == :wrong_count
+  expect selection(branches, [:null, :undefined]) == :selected(1, 0, none)
+  expect selection(branches, [:null, :list(Frozen.of([]))]) == :selected(0, 1, 0)
+  expect selection(branches, [:null, :number(1.0)]) == :selected(1, 1, 2)
+  expect selection(branches, [:null, :null]) == :wrong_kind(1)
+  expect selection(branches, [:null, :null, :null]) == :wrong_count
 }
 
 test "a missing argument goes to the overload in which it's optional" {
   branches = plan([shape([:list, :null]), shape([:string, :null], optional: 2)]).branches
-  expect select(branches, [:undefined, :null]) is :selected(1, _, _)
+  expect selection(branches, [:undefined, :null]) is :selected(1, _, _)
 }

@@ -54,7 +54,11 @@ pub fn Draft.definition(self, name: Str) -> read Definition {
   @definitions.get(name) else panic("the draft's names have been checked")
 }
 
-// This and `members_of` need sound parents, which `validate.name_problems` checks first.
+// This, `records` and `members_of` need sound parents, which `validate.name_problems` checks first.
+pub fn Draft.interfaces(self) -> Hierarchy {
+  @hierarchy_of(definition => definition is :interface(_))
+}
+
 pub fn Draft.records(self) -> Hierarchy { @hierarchy_of(definition => definition is :record(_)) }
 
 fn Draft.hierarchy_of(self, is_wanted: fn(Definition) -> Bool) -> Hierarchy {
@@ -85,18 +89,18 @@ pub fn Draft.members_of(self, record: Str) -> List<Field> {
 }
 
 // Returns the kinds of value that belong to a type, leaving out those that only convert to it.
-pub fn Draft.kinds_of(self, type: Type) -> List<Kind> {
+pub fn Draft.kinds_of(self, type: Type, interfaces: Hierarchy) -> List<Kind> {
   match type {
     :null => [:null]
     :boolean => [:boolean]
     :integer | :number => [:number]
     :string => [:string]
     :list(_) => [:list]
-    :union(members) => members.flat_map(member => @kinds_of(member))
+    :union(members) => members.flat_map(member => @kinds_of(member, interfaces))
     :named(name) => match @definition(name) {
       :enumeration(_) => [:string]
       :record(_) => [:record]
-      :interface(_) => [:object(name)]
+      :interface(_) => [:object(interfaces.place(name))]
     }
   }
 }

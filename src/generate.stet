@@ -4,6 +4,7 @@ import ./clashes
 import ./conversion
 import ./dispatch { Shape }
 import ./draft { Draft, Overload, Problem }
+import ./hierarchy { Hierarchy }
 import ./parse
 import ./program { Body, Operation, Program }
 import ./validate
@@ -36,7 +37,7 @@ pub fn generate(text: Str) -> Program {
     :interface(declared) = definition else continue
     for operation, overloads in declared {
       name = "{interface}.{operation}"
-      shapes = overloads.map(overload => shape_of(overload, draft))
+      shapes = overloads.map(overload => shape_of(overload, draft, conversions.interfaces))
       plan = dispatch.plan(shapes)
       problems.append(clashes.problems(name, overloads, shapes, plan.clashes, lines))
       operations[name] = Operation { branches: plan.branches, bodies: overloads.map(body_of) }
@@ -55,9 +56,9 @@ fn body_of(overload: Overload) -> Body {
 }
 
 // The parser has checked that the required parameters come first.
-fn shape_of(overload: Overload, draft: Draft) -> Shape {
+fn shape_of(overload: Overload, draft: Draft, interfaces: Hierarchy) -> Shape {
   Shape {
-    parameters: overload.parameters.map(parameter => draft.kinds_of(parameter.type)),
+    parameters: overload.parameters.map(parameter => draft.kinds_of(parameter.type, interfaces)),
     required: overload.parameters.count(parameter => parameter.presence is :required),
   }
 }

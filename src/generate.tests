@@ -360,3 +360,33 @@ test "a wrong default isn't reported again for the records that inherit it" {
   expect complaints(`record A { a: null = 1; } record B : A {} interface I { f(b: B = {}); }`)
     == ["the default for a doesn't convert to null: the value is a number"]
 }
+
+const nodes = `interface Node {} interface Element : Node {} interface Div : Element {} `
+  + `interface Text : Node {} `
+
+test "an interface clashes with its ancestor, and the report names the descendant" {
+  (first, second) = each(("Div", "Node | null"), ("Node | null", "Div"))
+  expect complaints(nodes + "interface View \{ show(a: {first}); show(a: {second}); }") == [
+    "no position tells these overloads of View.show apart in a call with 1 argument",
+    "overload 1, line 1: show(a: {first})",
+    "overload 2, line 1: show(a: {second})",
+    "overloads 1 and 2 both apply if argument 1 is an instance of Div",
+  ]
+}
+
+test "a union can't have an interface and its ancestor, but may have two that share one" {
+  expect complaints(nodes + `interface View { show(a: Div | Text); }`) == []
+  expect complaints(nodes + `interface View { show(a: list<Node | string | Div>); }`)
+    == ["a union can't tell Node from Div when the value is an instance of Div"]
+  expect complaints(nodes + `record R { a: Div | Text | Node | Element; }`) == [
+    "a union can't tell Div from Node when the value is an instance of Div",
+    "a union can't tell Div from Element when the value is an instance of Div",
+  ]
+}
+
+test "a default may be an instance of a descendant, but not of an ancestor" {
+  expect complaints(nodes + `record R { a: list<Node | null> = [new Div]; b: Node = new Text; }`)
+    == []
+  expect complaints(nodes + `record R { a: Element = new Node; }`)
+    == ["the default for a doesn't convert to Element: the value is an instance of Node"]
+}

@@ -1,7 +1,7 @@
 // Finds the overloads that are at fault when an argument count's candidates can't be told apart.
-import ./choice { Overlap }
+import ./choice { Overlap, Takers }
 import ./dispatch { Shape, expects, is_ambiguous, is_candidate }
-import ./value { Kind }
+import ./value { Kind, is_among }
 
 // Overloads that clash among themselves, in ascending order, with a reason for each position.
 pub data Group { overloads: List<Size>, overlaps: List<Overlap> }
@@ -98,7 +98,7 @@ type Table { shapes: [Shape], count: Size, columns: List<List<List<Kind>>> }
   claim every position, column in @columns {
     column.size == @shapes.size and every overload, kinds in column {
       every kind: Kind {
-        kinds.has(kind) == expects(@shapes[overload], @count, position, kind)
+        is_among(kind, kinds) == expects(@shapes[overload], @count, position, kind)
       }
     }
   }
@@ -232,7 +232,9 @@ fn Table.pair_ending_at(self, second: Size) -> Group? {
 
 // This is asked of every pair, so it builds nothing.
 fn Table.always_overlap(self, first: Size, second: Size) -> Bool {
-  @columns.all(column => column[second].any(kind => column[first].has(kind)))
+  @columns.all(
+    column => column[second].any(kind => column[first].any(taken => kind.overlaps(taken)))
+  )
 }
 
 // If the pool clashes, returns a group within it that needs every one of its overloads to clash.
@@ -263,6 +265,7 @@ fn Table.as_group(self, members: [Size]) -> Group? {
 
 // Returns an overlap for each position, or none if these candidates don't clash.
 fn Table.overlaps_among(self, members: [Size]) -> List<Overlap>? {
+  proved require are_candidates(@shapes, @count, members) and is_ascending(members)
   claim if result is some(overlaps) {
     members.size >= 2 and overlaps.size == @count and explains(@shapes, @count, overlaps, members)
   }
@@ -279,9 +282,10 @@ fn Table.overlaps_among(self, members: [Size]) -> List<Overlap>? {
   overlaps
 }
 
-// Unlike `choice.find_overlap`, this takes linear time, since it's repeated for each group.
+// Unlike `choice.find_overlap`, this doesn't try every pair, since it's repeated for each group.
 fn Table.overlap_at(self, position: Size, members: [Size]) -> Overlap? {
   require position < @count
+  proved require are_candidates(@shapes, @count, members) and is_ascending(members)
   claim if result is none { are_apart_at(@shapes, @count, position, members) }
   claim if result is some(overlap) {
     members.has(overlap.first)
@@ -289,23 +293,24 @@ fn Table.overlap_at(self, position: Size, members: [Size]) -> Overlap? {
       and both_expect(@shapes, @count, position, overlap.first, overlap.second, overlap.kind)
   }
 
-  var takers = Map<Kind, Size>()
+  var takers = Takers()
   column = @columns[position]
   for at, second in members {
-    invariant every kind, taker in takers {
-      members.has(taker) and taker < column.size and column[taker].has(kind)
+    invariant every taken in takers.all {
+      members[..at].has(taken.option) and column[taken.option].has(taken.kind)
     }
 
-    for index, kind in column[second] {
-      invariant every done in members[..at] {
-        done < column.size and every taken in column[done] { takers.get(taken) == done }
-      }
-
-      invariant every taken in column[second][..index] { takers.get(taken) == second }
-
-      first = takers.get_or_insert(kind, second)
-      if first != second { return Overlap { first, second, kind } }
+    invariant every done in members[..at] {
+      every kind in column[done] { takers.all.has(choice.Taken { kind, option: done }) }
     }
+
+    invariant are_apart_at(@shapes, @count, position, members[..at])
+
+    for kind in column[second] {
+      if takers.overlap_with(kind, second) is some(overlap) { return overlap }
+    }
+
+    for kind in column[second] { takers.add(kind, second) }
   }
 
   none

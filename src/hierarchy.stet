@@ -32,3 +32,8 @@ pub fn Hierarchy.new(names: [Text], take parents: Map<Text, Text>) -> Hierarchy 
 
   Hierarchy { parents, places }
 }
+
+// A name that isn't in the hierarchy is within none that is.
+pub fn Hierarchy.place(self, name: Str) -> Place {
+  @places.get(name) else Place { name, number: @places.size }
+}

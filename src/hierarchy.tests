@@ -12,11 +12,11 @@ fn expect_ancestry(picks: [Size], is_reversed: Bool) {
   }
 
   parents = Map.of_pairs(if is_reversed { links.reversed() } else { links })
-  places = Hierarchy(if is_reversed { names.reversed() } else { names }, parents).places
-  expect places.keys().sorted() == names.sorted()
-  for name, place in places {
-    for other, other_place in places {
-      expect place.is_within(other_place) == descends(parents, name, other)
+  made = Hierarchy(if is_reversed { names.reversed() } else { names }, parents)
+  expect made.places.keys().sorted() == names.sorted()
+  for name in names + ["Undefined"] {
+    for other in names {
+      expect made.place(name).is_within(made.place(other)) == descends(parents, name, other)
     }
   }
 }

@@ -174,3 +174,100 @@ test "a member that's declared again is reported at that member" with scenarios 
       == CommandResult { exit_code: 1, stderr: "draft:3:16: size is already declared in A\n" }
   })
 }
+
+test "an instance is taken for its ancestors in parameters, unions, lists and defaults"
+    with scenarios {
+  draft = """
+    interface Div : Element \{}
+    interface Element : Node \{}
+    interface Text : Node \{}
+    interface Node \{}
+    interface Range \{
+      wrap(into: Element, items: list<Node | string>, before: Node | null = new Text);
+    }
+    """
+  input = """
+    Range.wrap(new Div, [new Text, 7, new Div])
+    Range.wrap(new Node, [])
+    Range.wrap(new Element, [new Node, new Range])
+    """
+  stdout = """
+    Range.wrap(new Div, [new Text, 7, new Div])
+      1.    count is 2
+      2.    select overload 1, wrap(into: Element, items: list<Node | string>, before: Node | null = new Text)
+      5.1.  into = new Div
+      5.2.  items = [new Text, "7", new Div]
+      5.3.  before = new Text (default)
+      5.4.  call overload 1
+
+    Range.wrap(new Node, [])
+      1.    count is 2
+      2.    select overload 1, wrap(into: Element, items: list<Node | string>, before: Node | null = new Text)
+      5.1.  TypeError: into: the value is an instance of Node (step 1 of converting to Element)
+
+    Range.wrap(new Element, [new Node, new Range])
+      1.    count is 2
+      2.    select overload 1, wrap(into: Element, items: list<Node | string>, before: Node | null = new Text)
+      5.1.  into = new Element
+      5.2.  TypeError: items[1]: the value is an instance of Range (step 1 of converting to Node | string)
+
+    """
+  with_draft(draft, () => {
+    expect run_command("run draft", input: input) == CommandResult { exit_code: 3, stdout }
+  })
+}
+
+test "an instance selects the overload that takes its ancestor" with scenarios {
+  draft = """
+    interface Node \{}
+    interface Element : Node \{}
+    interface Div : Element \{}
+    interface Text : Node \{}
+    interface View \{
+      show(a: Element);
+      show(a: Text);
+      mark(a: Node, b: string);
+      mark(a: Element, b: number);
+    }
+    """
+  input = """
+    View.show(new Div)
+    View.show(new Text)
+    View.show(new Node)
+    View.mark(new Div, "x")
+    View.mark(new Text, 1)
+    """
+  stdout = """
+    View.show(new Div)
+      1.    count is 1
+      2.1.  select overload 1, show(a: Element)
+      4.1.  a = new Div
+      4.2.  call overload 1
+
+    View.show(new Text)
+      1.    count is 1
+      2.2.  select overload 2, show(a: Text)
+      5.1.  a = new Text
+      5.2.  call overload 2
+
+    View.show(new Node)
+      1.    count is 1
+      2.3.  TypeError: no overload applies when argument 1 is an instance of Node
+
+    View.mark(new Div, "x")
+      1.    count is 2
+      2.1.  select overload 1, mark(a: Node, b: string)
+      4.1.  a = new Div
+      4.2.  b = "x"
+      4.3.  call overload 1
+
+    View.mark(new Text, 1)
+      1.    count is 2
+      2.2.  select overload 2, mark(a: Element, b: number)
+      5.1.  TypeError: a: the value is an instance of Text (step 1 of converting to Element)
+
+    """
+  with_draft(draft, () => {
+    expect run_command("run draft", input: input) == CommandResult { exit_code: 3, stdout }
+  })
+}

@@ -31,7 +31,7 @@ pub fn write(generated: Program) -> Text {
   numbers = section("Numbers:", number_rules.map(text => Item { text }))
   var sections: List<Text> = [conventions, numbers]
   for name, operation in generated.operations { sections.push(operation_section(name, operation)) }
-  for type, steps in generated.conversions { sections.push(conversion_section(type, steps)) }
+  for type, steps in generated.conversions.steps { sections.push(conversion_section(type, steps)) }
   sections.join("\n\n") + "\n"
 }
 

@@ -3,6 +3,7 @@
 import printf
 import ./drafts { SmallOverload }
 import ./generate
+import ./hierarchy { Hierarchy }
 import ./samples
 import ./value as values { Value }
 
@@ -40,7 +41,8 @@ fn phrases(listed: Str) -> List<Text> {
 }
 
 fn is_one_of(value: Value, listed: Str) -> Bool {
-  phrases(listed).any(phrase => phrase == value.kind().phrase() or phrase == value.literal())
+  phrases(listed)
+    .any(phrase => phrase == value.kind(Hierarchy([], Map())).phrase() or phrase == value.literal())
 }
 
 fn parse_value(literal: Str) -> Value {

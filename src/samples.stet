@@ -3,6 +3,7 @@ import scan { Scanner }
 import ./arguments
 import ./convert { Refusal, Slot }
 import ./dispatch { Branch }
+import ./hierarchy { Hierarchy }
 import ./program { Operation, Program }
 import ./tokens
 import ./value { Value }
@@ -54,23 +55,27 @@ fn Trace.refuse(edit self, step: Str, reason: Str) {
 }
 
 fn follow(generated: Program, operation: Operation, given: [Value]) -> Trace {
+  spec interfaces = generated.conversions.interfaces
+
   // The call's own arguments are converted, once, for the overload that was selected, if one was.
   claim arguments.convert_all.calls.size <= 1
   claim never uses convert.convert_value except [arguments.convert_all]
   claim before arguments.convert_all(conversions, bindings, values) {
-    dispatch.select(operation.branches, given) is :selected(overload, _, _)
+    dispatch.select(operation.branches, given, interfaces) is :selected(overload, _, _)
       and overload < operation.bodies.size
       and identical(bindings, operation.bodies[overload].bindings[..])
       and identical(values, given)
       and identical(conversions, generated.conversions)
   }
 
-  claim if succeeds and dispatch.select(operation.branches, given) is :selected(_, _, _) {
+  claim if succeeds
+      and dispatch.select(operation.branches, given, interfaces) is :selected(_, _, _) {
     arguments.convert_all called
   }
 
   var taken = Trace {}
-  overload = follow_selection(edit taken, operation, given) else return taken
+  overload = follow_selection(edit taken, operation, given, generated.conversions.interfaces)
+    else return taken
 
   bindings = operation.bodies[overload].bindings
   step = operation.body_step(overload)
@@ -90,11 +95,16 @@ fn follow(generated: Program, operation: Operation, given: [Value]) -> Trace {
 }
 
 // Returns the overload that was selected, if any.
-fn follow_selection(edit taken: Trace, operation: Operation, given: [Value]) -> Size? {
+fn follow_selection(
+  edit taken: Trace,
+  operation: Operation,
+  given: [Value],
+  interfaces: Hierarchy,
+) -> Size? {
   count = dispatch.argument_count(given)
   taken.add("{program.count_step}", "count is {count}")
 
-  match dispatch.select(operation.branches, given) {
+  match dispatch.select(operation.branches, given, interfaces) {
     :wrong_count => {
       reason = "no overload takes {count.with_noun("argument", "arguments")}"
       taken.refuse("{operation.wrong_count_step()}", reason)
@@ -104,7 +114,7 @@ fn follow_selection(edit taken: Trace, operation: Operation, given: [Value]) -> 
       :by_argument(position, checks) = operation.branches[branch].decision
         else panic("only a branch with checks can refuse a call")
       step = program.substep(program.branch_step(branch), checks.size)
-      kind = given[position].kind().phrase()
+      kind = given[position].kind(interfaces).phrase()
       taken.refuse(step, "no overload applies when argument {position + 1} is {kind}")
       none
     }

@@ -1,10 +1,11 @@
 // What can be wrong with the parents, types and defaults in a draft that parses.
+import ./choice
 import ./conversion { Conversions }
 import ./convert
 import ./depth { Measured }
 import ./draft { Draft, Field, Parent, Problem, Type }
-import ./hierarchy { Place }
-import ./value { Kind, Value }
+import ./hierarchy { Hierarchy, Place }
+import ./value { Value }
 
 pub fn name_problems(draft: Draft) -> List<Problem> {
   var problems = parent_problems(draft)
@@ -86,13 +87,14 @@ fn redeclared_members(draft: Draft) -> List<Problem> {
   problems
 }
 
-// A union's member is chosen by the value's kind, as an overload is, so no two may share a kind.
+// A union's member is chosen by the value's kind, as an overload is, so no value may fit two.
 pub fn union_problems(draft: Draft) -> List<Problem> {
+  interfaces = draft.interfaces()
   var problems = List<Problem>()
   for field in draft.fields() {
     for part in field.type.parts() {
       :union(members) = part else continue
-      for message in union_faults(members, draft) {
+      for message in union_faults(members, draft, interfaces) {
         problems.push(Problem { offset: field.offset, message })
       }
     }
@@ -101,20 +103,12 @@ pub fn union_problems(draft: Draft) -> List<Problem> {
   problems
 }
 
-// Compares each member with the first one of its kind.
-fn union_faults(members: [Type], draft: Draft) -> List<Text> {
-  var faults = List<Text>(), takers = Map<Kind, Size>()
-  for second, member in members {
-    for kind in draft.kinds_of(member) {
-      first = takers.get_or_insert(kind, second)
-      if first == second { continue }
-
-      pair = "{members[first].spelling()} from {member.spelling()}"
-      faults.push("a union can't tell {pair} when the value is {kind.phrase()}")
-    }
-  }
-
-  faults
+fn union_faults(members: [Type], draft: Draft, interfaces: Hierarchy) -> List<Text> {
+  options = members.map(member => draft.kinds_of(member, interfaces))
+  choice.all_overlaps(options).map(overlap => {
+    pair = "{members[overlap.first].spelling()} from {members[overlap.second].spelling()}"
+    "a union can't tell {pair} when the value is {overlap.kind.phrase()}"
+  })
 }
 
 // A caller should never be refused because of a default, or get one that differs from what the

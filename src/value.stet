@@ -1,5 +1,6 @@
 // The untyped values that callers pass, and how they're written in samples and defaults.
 import scan { Scanner }
+import ./hierarchy { Hierarchy, Place }
 import ./tokens
 
 // Lists and records are shared, so that handing on a value never copies all that's inside it.
@@ -14,9 +15,17 @@ pub type Value =
   | object(interface: Text)
 
 // What a check can learn about a value without converting it or looking inside it.
-pub type Kind = missing | null | boolean | number | string | list | record | object(interface: Text)
+pub type Kind =
+  | missing
+  | null
+  | boolean
+  | number
+  | string
+  | list
+  | record
+  | object(interface: Place)
 
-pub fn Value.kind(self) -> Kind {
+pub fn Value.kind(self, interfaces: Hierarchy) -> Kind {
   match self {
     :undefined => :missing
     :null => :null
@@ -25,8 +34,51 @@ pub fn Value.kind(self) -> Kind {
     :string(_) => :string
     :list(_) => :list
     :record(_) => :record
-    :object(interface) => :object(interface)
+    :object(interface) => :object(interfaces.place(interface))
   }
+}
+
+// Whether a value of this kind is taken where the declared kind is asked for. Claims are stated in
+// this and `is_among`, which share no code with what they describe.
+pub spec fn fits(kind: Kind, declared: Kind) -> Bool {
+  if kind is :object(given) and declared is :object(wanted) {
+    0 <= given.number - wanted.number <= wanted.descendants
+  } else {
+    kind == declared
+  }
+}
+
+pub spec fn is_among(kind: Kind, kinds: [Kind]) -> Bool {
+  any declared in kinds { fits(kind, declared) }
+}
+
+// An instance of an interface is also an instance of all its ancestors.
+fn Kind.is_a(self, declared: Kind) -> Bool {
+  claim result == fits(self, declared)
+
+  if self is :object(given) and declared is :object(wanted) { return given.is_within(wanted) }
+  self == declared
+}
+
+pub fn Kind.is_one_of(self, kinds: [Kind]) -> Bool {
+  claim result == is_among(self, kinds)
+
+  kinds.any(declared => @is_a(declared))
+}
+
+// Whether some value fits both kinds.
+pub fn Kind.overlaps(self, other: Kind) -> Bool {
+  claim result == (fits(self, other) or fits(other, self))
+  claim every kind: Kind {
+    if fits(kind, self) and fits(kind, other) { result }
+  }
+
+  @is_a(other) or other.is_a(self)
+}
+
+// Of two kinds that overlap, returns the one that fits both, which is the descendant.
+pub fn Kind.narrower(self, other: Kind) -> Kind {
+  if @is_a(other) { self } else { other }
 }
 
 // Completes the sentence "The value is …".
@@ -39,7 +91,7 @@ pub fn Kind.phrase(self) -> Text {
     :string => "a string"
     :list => "a list"
     :record => "a record"
-    :object(interface) => "an instance of {interface}"
+    :object(interface) => "an instance of {interface.name}"
   }
 }
 
