@@ -390,3 +390,13 @@ test "a default may be an instance of a descendant, but not of an ancestor" {
   expect complaints(nodes + `record R { a: Element = new Node; }`)
     == ["the default for a doesn't convert to Element: the value is an instance of Node"]
 }
+
+test "an operation's problems are reported only for the interface that declares it" {
+  expect complaints(`interface A { f(); } interface B : A { f(); }`) == []
+  expect complaints(`interface A { f(); f(); g(a: null = 1); } interface B : A {}`)
+      .filter(line => not line.starts_with("overload "))
+    == [
+      "no position tells these overloads of A.f apart in a call with 0 arguments",
+      "the default for a doesn't convert to null: the value is a number",
+    ]
+}

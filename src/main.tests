@@ -271,3 +271,53 @@ test "an instance selects the overload that takes its ancestor" with scenarios {
     expect run_command("run draft", input: input) == CommandResult { exit_code: 3, stdout }
   })
 }
+
+test "a call to an inherited operation follows the steps of the interface that declares it"
+    with scenarios {
+  draft = """
+    record Init \{ bubbles: boolean = false; delay?: integer; }
+    record UIInit : Init \{ detail: integer = 0; }
+    record MouseInit : UIInit \{ x: number; }
+    interface Target \{
+      fire(init: MouseInit);
+      remove(key: string);
+      remove(key: string, all: boolean);
+    }
+    interface Node : Target \{
+      remove(index: integer);
+    }
+    interface Element : Node \{}
+    """
+  input = """
+    Element.fire(\{x: "2.5", delay: 3})
+    Target.fire(\{x: "far", delay: "soon"})
+    Element.remove("4")
+    Node.remove("4", true)
+    """
+  stdout = """
+    Element.fire(\{x: "2.5", delay: 3}) (inherited from Target)
+      1.    count is 1
+      2.    select overload 1, fire(init: MouseInit)
+      4.1.  init = \{bubbles: false, delay: 3, detail: 0, x: 2.5}
+      4.2.  call overload 1
+
+    Target.fire(\{x: "far", delay: "soon"})
+      1.    count is 1
+      2.    select overload 1, fire(init: MouseInit)
+      4.1.  TypeError: init.delay: "soon" doesn't spell a number (step 3 of converting to integer)
+
+    Element.remove("4") (inherited from Node)
+      1.    count is 1
+      2.    select overload 1, remove(index: integer)
+      4.1.  index = 4
+      4.2.  call overload 1
+
+    Node.remove("4", true)
+      1.    count is 2
+      3.    TypeError: no overload takes 2 arguments
+
+    """
+  with_draft(draft, () => {
+    expect run_command("run draft", input: input) == CommandResult { exit_code: 3, stdout }
+  })
+}

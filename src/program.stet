@@ -3,8 +3,18 @@
 import ./conversion { Binding, Conversions }
 import ./dispatch { Branch }
 
-// Operations are keyed by names such as "Canvas.fill".
+// Operations are keyed by names such as "Canvas.fill", under just the interface that declares them.
 pub data Program { operations: Map<Text, Operation>, conversions: Conversions }
+
+// Returns the nearest of an interface and its ancestors that declares an operation of this name.
+pub fn Program.declarer(self, interface: Str, operation: Str) -> Text? {
+  var name: Text = interface
+  while not @operations.has("{name}.{operation}") {
+    name = try @conversions.interfaces.parents.get(name)
+  }
+
+  name
+}
 
 // Its steps count the arguments, try each branch, refuse any other count, and end with a body for
 // each overload.

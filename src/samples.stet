@@ -8,7 +8,7 @@ import ./program { Operation, Program }
 import ./tokens
 import ./value { Value }
 
-data Call { operation: Text, arguments: List<Value> }
+data Call { interface: Text, operation: Text, arguments: List<Value> }
 
 // `text` has a paragraph for each call, and `refused` counts those that ended in a TypeError.
 pub data Report { text: Text, refused: Size }
@@ -22,14 +22,18 @@ pub fn run(generated: Program, text: Str) -> Report {
   while input.skip_to_token() is not none {
     start = input.offset()
     call = read_call(edit input)
-    operation = generated.operations.get(call.operation)
-      else fail input.error_at(start, "the draft has no operation {call.operation}")
+    name = "{call.interface}.{call.operation}"
+    declarer = generated.declarer(call.interface, call.operation)
+      else fail input.error_at(start, "the draft has no operation {name}")
+    operation =
+      generated.operations.get("{declarer}.{call.operation}") else panic("it was just found")
     taken = follow(generated, operation, call.arguments) catch TooDeep(_) {
       fail input.error_at(start, "an argument nests too deeply once its defaults are filled in")
     }
 
     if not report.text.is_empty() { report.text.add("\n") }
-    report.text.add("{call.operation}({value.literals(call.arguments)})\n")
+    origin = if declarer == call.interface { "" } else { " (inherited from {declarer})" }
+    report.text.add("{name}({value.literals(call.arguments)}){origin}\n")
     for (step, action) in taken.lines { report.text.add("  {"{step}.".pad_end(5)} {action}\n") }
     if taken.is_refused { report.refused += 1 }
   }
@@ -42,7 +46,7 @@ fn read_call(edit input: Scanner) -> Call {
   input.expect_token(".")
   operation = tokens.read_name(edit input, "an operation's name")
   input.expect_token("(")
-  call = Call { operation: "{interface}.{operation}", arguments: value.read_until(edit input, ")") }
+  call = Call { interface, operation, arguments: value.read_until(edit input, ")") }
   _ = input.eat_token(";")
   call
 }
