@@ -321,3 +321,61 @@ test "a call to an inherited operation follows the steps of the interface that d
     expect run_command("run draft", input: input) == CommandResult { exit_code: 3, stdout }
   })
 }
+
+test "the steps list each interface's parent, and a record's inherited members" with scenarios {
+  draft = """
+    record Init \{ bubbles: boolean = false; }
+    record KeyInit : Init \{ repeat?: boolean; }
+    interface Div : Element \{}
+    interface Element : Node \{}
+    interface Node \{
+      send(to: Node, init: KeyInit);
+    }
+    """
+  stdout = """
+    A value is missing if it is left out or is undefined.
+    A TypeError ends all the steps in progress, so nothing is converted after one.
+
+    Numbers:
+      1. A number is a finite 64-bit float (IEEE 754), and -0 is the same as 0.
+      2. A decimal is an optional + or -, one or more digits from 0 to 9 with at most one point before, among or after them, and an optional exponent. An exponent is e or E, an optional + or -, and one or more digits.
+      3. A string spells a number if all of it is a decimal that rounds to a finite float. It spells the nearest float, with ties going to even.
+      4. A number's spelling is what ECMAScript's Number::toString gives. It has the fewest significant digits that spell the number, and an exponent only if the number's size is below 0.000001 but not 0, or is at least 1e+21, as in 0, 1000000, -0.5, 1e-7 and 1.5e+21.
+
+    Inheritance:
+      1. An instance of an interface is also an instance of all its ancestors.
+      2. An interface has its parent's operations, except those whose names it declares itself.
+      3. The parent of Div is Element.
+      4. The parent of Element is Node.
+
+    To call Node.send:
+      1. Let count be the number of arguments, ignoring missing ones at the end.
+      2. If count is 2, select overload 1 and go to step 4.
+      3. Otherwise, throw a TypeError.
+      4. For overload 1, send(to: Node, init: KeyInit):
+        4.1. If argument 1 is missing, throw a TypeError. Otherwise, let `to` be argument 1 converted to Node.
+        4.2. If argument 2 is missing, throw a TypeError. Otherwise, let `init` be argument 2 converted to KeyInit.
+        4.3. Call overload 1 with (`to`, `init`), and stop.
+
+    To convert a value to boolean:
+      1. Unless the value is a string, a number or a boolean, throw a TypeError.
+      2. If the value is a number, replace it with false if it is 0, or else true.
+      3. If the value is a string, replace it with false if it is empty, or else true.
+      4. Return the value.
+
+    To convert a value to Node:
+      1. Unless the value is an instance of Node, throw a TypeError.
+      2. Return the value.
+
+    To convert a value to KeyInit:
+      1. Unless the value is a record, throw a TypeError.
+      2. Replace the value with a record of only the members that these steps define:
+        2.1. If the value's `bubbles` is missing, let `bubbles` be false converted to boolean. Otherwise, let `bubbles` be the value's `bubbles` converted to boolean.
+        2.2. If the value's `repeat` is missing, leave `repeat` missing. Otherwise, let `repeat` be the value's `repeat` converted to boolean.
+      3. Return the value.
+
+    """
+  with_draft(draft, () => {
+    expect run_command("steps draft") == CommandResult { stdout }
+  })
+}

@@ -24,15 +24,28 @@ const number_rules: List<Text> = [
     + "as in 0, 1000000, -0.5, 1e-7 and 1.5e+21.",
 ]
 
+const inheritance_rules: List<Text> = [
+  "An instance of an interface is also an instance of all its ancestors.",
+  "An interface has its parent's operations, except those whose names it declares itself.",
+]
+
 // A numbered step, and the substeps under it.
 data Item { text: Text, substeps: List<Text> = [] }
 
 pub fn write(generated: Program) -> Text {
   numbers = section("Numbers:", number_rules.map(text => Item { text }))
   var sections: List<Text> = [conventions, numbers]
+  parents = generated.conversions.interfaces.parents
+  if not parents.is_empty() { sections.push(inheritance_section(parents)) }
+
   for name, operation in generated.operations { sections.push(operation_section(name, operation)) }
   for type, steps in generated.conversions.steps { sections.push(conversion_section(type, steps)) }
   sections.join("\n\n") + "\n"
+}
+
+fn inheritance_section(parents: Map<Text, Text>) -> Text {
+  links = parents.map((interface, parent) => "The parent of {interface} is {parent}.")
+  section("Inheritance:", (inheritance_rules + links).map(text => Item { text }))
 }
 
 fn operation_section(name: Str, operation: Operation) -> Text {

@@ -397,3 +397,9 @@ test "a record's steps and results are as if its inherited members were written 
     expect samples.run(inherited, call) == samples.run(written_out, call)
   }
 }
+
+test "a parent adds no steps for an operation, and a record's parent no section on inheritance" {
+  pages = pages_of(write(generate.generate(`interface A { f(); } interface B : A {}`)))
+  expect pages.keys()[1..] == ["Numbers:", "Inheritance:", "To call A.f:"]
+  expect not write(generate.generate(`record A {} record B : A {}`)).contains("Inheritance")
+}
