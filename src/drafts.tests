@@ -4,21 +4,29 @@ const definitions = """
   enum E \{ "a", "1" }
   interface A \{}
   interface B \{}
-  record R \{ n: integer; s: string | null = "d"; r?: R; }
+  interface C : A \{}
+  interface D : A \{}
+  interface G : C \{}
+  record Q \{ n: integer; }
+  record R : Q \{ s: string | null = "d"; r?: R; }
   """
 
-// `kinds` has a letter for each kind of value in the type, and `sample` is one of its values.
+// `kinds` has a letter for each kind of value in the type, and `sample` is one of its values. An
+// interface has its descendants' letters as well as its own.
 pub table SmallType | spelling: Str           | kinds: Str | sample: Str {
   flag              | "boolean"               | "b"        | "true"
   whole             | "integer"               | "n"        | "3"
   real              | "number"                | "n"        | "0.5"
   words             | "string"                | "s"        | `"s"`
   choice            | "E"                     | "s"        | `"a"`
-  first             | "A"                     | "A"        | "new A"
+  first             | "A"                     | "ACDG"     | "new A"
   second            | "B | null"              | "B0"       | "null"
   options           | "R"                     | "r"        | `{n: 1}`
   items             | "list<number | R>"      | "l"        | `[1, {n: 2}]`
-  mixed             | "boolean | list<E> | A" | "blA"      | `["1"]`
+  mixed             | "boolean | list<E> | A" | "blACDG"   | `["1"]`
+  child             | "C"                     | "CG"       | "new G"
+  sibling           | "D"                     | "D"        | "new D"
+  cousins           | "G | D"                 | "GD"       | "new D"
 }
 
 // The parameters from `required` on are optional, and have defaults if `has_defaults` is set.
@@ -111,6 +119,10 @@ pub table SmallValue | literal: Str | letter: Str {
   record             | `{n: 1}`     | "r"
   first              | "new A"      | "A"
   second             | "new B"      | "B"
+  child              | "new C"      | "C"
+  sibling            | "new D"      | "D"
+  grandchild         | "new G"      | "G"
+  stranger           | "new Z"      | "Z"
 }
 
 // The model of which overload a call goes to, if any, in a draft that's accepted.

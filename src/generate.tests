@@ -1,4 +1,4 @@
-import ./drafts { SmallOverload }
+import ./drafts { SmallOverload, SmallType }
 
 // Returns the lines that say why a draft is rejected, or none if it's accepted.
 fn complaints(text: Str) -> List<Text> {
@@ -399,4 +399,15 @@ test "an operation's problems are reported only for the interface that declares 
       "no position tells these overloads of A.f apart in a call with 0 arguments",
       "the default for a doesn't convert to null: the value is a number",
     ]
+}
+
+type SmallUnion = List<SmallType> where 2 <= it.size <= 4
+
+test "a union is accepted exactly when the model has no value that fits two members" (
+  members: SmallUnion,
+) {
+  letters = members.map(member => "{member.kinds}").join("")
+  union = members.map(member => "{member.spelling}").join(" | ")
+  expect complaints(drafts.draft_text([]) + "record U \{ a: {union}; }").is_empty()
+    == (Set.of(letters.bytes).size == letters.size)
 }

@@ -1,11 +1,40 @@
-// The model tries every set of overloads, and calls none of the program's code.
-type SmallKind = null | boolean | list | record
+import ./hierarchy { Hierarchy }
+
+// The model tries every set of overloads, and calls none of the program's code. Of the interfaces,
+// `child` and `sibling` are children of `root`. `values` has a letter for each value that fits.
+table SmallKind | values: Str {
+  null          | "0"
+  boolean       | "b"
+  list          | "l"
+  record        | "r"
+  root          | "RCS"
+  child         | "C"
+  sibling       | "S"
+}
+
 type Kinds = List<SmallKind> where 1 <= it.size <= 2
 type Rows = List<[Kinds; 3]> where it.size <= 7
 
+const interfaces = Hierarchy(["R", "C", "S"], Map.of_pairs([("C", "R"), ("S", "R")]))
+
+const kinds: List<Kind> = [
+  :null,
+  :boolean,
+  :list,
+  :record,
+  :object(interfaces.place("R")),
+  :object(interfaces.place("C")),
+  :object(interfaces.place("S")),
+]
+
+fn values_of(kind: Kind) -> Str {
+  SmallKind.all[kinds.find(kind) else panic("it's listed")].values
+}
+
+fn takes(declared: [Kind], value: u8) -> Bool { declared.any(kind => values_of(kind).has(value)) }
+
 // Each row is an overload whose parameters are all required.
 fn shapes_of(rows: Rows, count: Size) -> List<Shape> {
-  kinds: [Kind; 4] = [:null, :boolean, :list, :record]
   rows.map(row => Shape {
     parameters: row[..count].map(cell => cell.map(kind => kinds[Int(kind)])),
     required: count,
@@ -16,7 +45,9 @@ fn is_clash(shapes: [Shape], count: Size, members: [Size]) -> Bool {
   members.size >= 2 and every position in 0..count {
     members.any(a => members.any(b => {
       a != b
-        and shapes[a].parameters[position].any(kind => shapes[b].parameters[position].has(kind))
+        and shapes[a].parameters[position].any(
+          kind => values_of(kind).bytes.any(value => takes(shapes[b].parameters[position], value))
+        )
     }))
   }
 }
@@ -39,7 +70,10 @@ fn expect_sound_and_complete(shapes: [Shape], count: Size) {
     expect overlaps.size == count
     for position, Overlap { first, second, kind } in overlaps {
       expect first < second and overloads.has(first) and overloads.has(second)
-      expect [first, second].all(overload => shapes[overload].parameters[position].has(kind))
+      expect [first, second].all(
+        overload => values_of(kind).bytes
+          .all(value => takes(shapes[overload].parameters[position], value))
+      )
     }
   }
 
@@ -55,11 +89,11 @@ test "each group needs all its overloads to clash, and no clash is left over" (r
 
 // Generated rows mostly clash in pairs, and these often take three overloads to clash.
 test "the same holds for any four overloads of two parameters and three kinds" {
-  kinds: [SmallKind; 3] = [:null, :boolean, :list]
+  three: [SmallKind; 3] = each([:null, :boolean, :list], [:root, :child, :sibling])
   for code in 0..9.pow(4) {
     rows: Rows = List.filled_by(4, overload => {
       digit = code / 9.pow(overload) % 9
-      row: [Kinds; 3] = [[kinds[digit / 3]], [kinds[digit % 3]], [:null]]
+      row: [Kinds; 3] = [[three[digit / 3]], [three[digit % 3]], [:null]]
       row
     })
 

@@ -40,9 +40,25 @@ fn phrases(listed: Str) -> List<Text> {
   listed.replace(" or ", ", ").split_text(", ").map(phrase => "{phrase}")
 }
 
-fn is_one_of(value: Value, listed: Str) -> Bool {
-  phrases(listed)
-    .any(phrase => phrase == value.kind(Hierarchy([], Map())).phrase() or phrase == value.literal())
+fn is_one_of(pages: Pages, value: Value, listed: Str) -> Bool {
+  kind = value.kind(Hierarchy([], Map()))
+  if phrases(listed).any(phrase => phrase == kind.phrase() or phrase == value.literal()) {
+    return true
+  }
+
+  :object(interface) = value else return false
+  parent_of(pages, interface) is some(parent) and is_one_of(pages, :object(parent), listed)
+}
+
+// The reader knows nothing about ancestors that the pages don't say.
+fn parent_of(pages: Pages, interface: Str) -> Text? {
+  for sentence in try pages.get("Inheritance:") {
+    if between(sentence.words, "The parent of {interface} is ", ".") is some(parent) {
+      return parent
+    }
+  }
+
+  none
 }
 
 fn parse_value(literal: Str) -> Value {
@@ -80,17 +96,18 @@ fn follow_conversion(pages: Pages, type: Str, given: Value) -> Value {
 
 fn follow_step(pages: Pages, words: Str, substeps: [Sentence], value: Value) -> Value {
   if between(words, "Unless the value is ", ", throw a TypeError.") is some(listed) {
-    if not is_one_of(value, listed) { fail Thrown {} }
+    if not is_one_of(pages, value, listed) { fail Thrown {} }
     return value
   }
 
-  if between(words, "If the value is ", ", replace") is some(kind) and not is_one_of(value, kind) {
+  if between(words, "If the value is ", ", replace") is some(kind)
+      and not is_one_of(pages, value, kind) {
     return value
   }
 
   if words.contains("as the first of these steps that applies") {
     for substep in substeps {
-      if is_one_of(value, between(substep.words, "If it is ", ", convert") else "") {
+      if is_one_of(pages, value, between(substep.words, "If it is ", ", convert") else "") {
         return follow_conversion(
           pages,
           between(substep.words, "convert it to ", ".") else "",
@@ -207,7 +224,7 @@ fn follow_call(pages: Pages, arguments: [Value]) -> List<Expected> {
     }
 
     applies = if looked_at is some(value) {
-      is_one_of(value, between(words, "If it is ", ", select") else "")
+      is_one_of(pages, value, between(words, "If it is ", ", select") else "")
     } else {
       words.starts_with("If count is {count},")
     }
@@ -265,6 +282,10 @@ const odd_values: List<Text> = [
   `"1.5"`,
   "new A",
   "new B",
+  "new C",
+  "new D",
+  "new G",
+  "new Z",
   "[]",
   `[true, "a"]`,
   `[{n: "2", s: null}, null]`,

@@ -126,3 +126,20 @@ test "a call goes to the nearest interface that declares its name, and to no fur
     }
   }
 }
+
+test "an instance converts, unchanged, to just the types that the model says" {
+  type = each(SmallType.all)
+  steps = generate.generate(drafts.draft_text([
+    SmallOverload { types: [type], required: 1, has_defaults: false },
+  ]))
+  for given in SmallValue.all.filter(value => value.literal.starts_with("new ")) {
+    report = run(steps, "I.f({given.literal})")
+    expect report.text.contains("p0 = {given.literal}\n") == type.kinds.contains(given.letter)
+  }
+}
+
+test "a record's name or an enum's is no interface's descendant" {
+  steps =
+    generate.generate(`record R {} enum E { "a" } interface I { f(a: I); } interface J : I {}`)
+  expect run(steps, "I.f(new R) I.f(new E) I.f(new string)").refused == 3
+}
