@@ -64,16 +64,18 @@ pub fn all_overlaps(options: [List<Kind>]) -> List<Overlap> {
 // One of the kinds that an option takes.
 pub data Taken { kind: Kind, option: Size }
 
-// The kinds that the options so far take. A kind that has no descendants, and hasn't been seen, can
-// only overlap those that have some, so most kinds needn't be compared with all the others.
+// The kinds that the options so far take. A kind without descendants overlaps only itself and its
+// ancestors, so it needn't be compared with them all. `firsts` has the first for each key.
 pub type Takers {
   pub readonly all: List<Taken> = [],
   with_descendants: List<Taken> = [],
-  seen: Set<Int> = Set(),
+  firsts: Map<Int, Taken> = Map(),
 }
   claim every taken in @with_descendants { @all.has(taken) }
+  claim every number, taken in @firsts { @all.has(taken) and key(taken.kind) == number }
   claim every taken in @all {
-    @seen.has(key(taken.kind)) and (not has_descendants(taken.kind) or @with_descendants.has(taken))
+    @firsts.has(key(taken.kind))
+      and (not has_descendants(taken.kind) or @with_descendants.has(taken))
   }
 
 pub fn Takers.new() -> Takers { Takers {} }
@@ -83,7 +85,7 @@ pub fn Takers.add(edit self, kind: Kind, option: Size) {
 
   @all.push(Taken { kind, option })
   if has_descendants(kind) { @with_descendants.push(Taken { kind, option }) }
-  @seen.add(key(kind))
+  if not @firsts.has(key(kind)) { @firsts[key(kind)] = Taken { kind, option } }
 }
 
 // Finds the first option so far that overlaps a kind of the option `second`.
@@ -100,14 +102,16 @@ pub fn Takers.overlap_with(self, kind: Kind, second: Size) -> Overlap? {
     }
   }
 
-  rivals = if has_descendants(kind) or @seen.has(key(kind)) {
-    @all[..]
-  } else {
-    @with_descendants[..]
-  }
-
-  rival = try rivals.first_where(taken => kind.overlaps(taken.kind))
+  rival = try @first_rival(kind)
   Overlap { first: rival.option, second, kind: kind.narrower(rival.kind) }
+}
+
+fn Takers.first_rival(self, kind: Kind) -> read Taken? {
+  if has_descendants(kind) { return @all.first_where(taken => kind.overlaps(taken.kind)) }
+
+  above: read Taken? = @with_descendants.first_where(taken => kind.overlaps(taken.kind))
+  same = @firsts.get(key(kind)) else return above
+  if above is some(ancestor) and ancestor.option < same.option { ancestor } else { same }
 }
 
 fn has_descendants(kind: Kind) -> Bool { kind is :object(place) and place.descendants > 0 }

@@ -49,3 +49,17 @@ test "an instance goes to the option that takes its ancestor, and never the reve
   expect chosen([[instance("B")], [instance("A")]], instance("C")) == 1
   expect chosen([[instance("C")], [:string]], instance(each("A", "B", "D", "Undefined"))) is none
 }
+
+test "each option is paired with the first earlier one that it overlaps, among any five" {
+  kinds = [instance("A"), instance("B"), instance("C"), instance("D"), Kind.null]
+  for code in 0..5.pow(5) {
+    picked = List.filled_by(5, at => kinds[code / 5.pow(at) % 5])
+    var expected = List<Overlap>()
+    for second, kind in picked {
+      first = picked[..second].find_where(earlier => kind.overlaps(earlier)) else continue
+      expected.push(Overlap { first, second, kind: kind.narrower(picked[first]) })
+    }
+
+    expect all_overlaps(picked.map(kind => List.filled(1, kind))) == expected
+  }
+}
