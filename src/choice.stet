@@ -18,6 +18,10 @@ pub spec fn are_apart(options: [List<Kind>]) -> Bool {
   }
 }
 
+spec fn is_apart_from(kind: Kind, kinds: [Kind]) -> Bool {
+  every given: Kind { not (fits(given, kind) and is_among(given, kinds)) }
+}
+
 pub fn find_overlap(options: [List<Kind>]) -> Overlap? {
   claim (result is none) == are_apart(options)
   claim if result is some(overlap) {
@@ -27,8 +31,16 @@ pub fn find_overlap(options: [List<Kind>]) -> Overlap? {
   }
 
   for second, kinds in options {
-    for kind in kinds {
+    invariant are_apart(options[..second])
+
+    for index, kind in kinds {
+      invariant every done in kinds[..index] {
+        every first in 0..second { is_apart_from(done, options[first]) }
+      }
+
       for first in 0..second {
+        invariant every done in 0..first { is_apart_from(kind, options[done]) }
+
         for taken in options[first] {
           if kind.overlaps(taken) { return Overlap { first, second, kind: kind.narrower(taken) } }
         }
