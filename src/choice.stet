@@ -31,8 +31,6 @@ pub fn find_overlap(options: [List<Kind>]) -> Overlap? {
   }
 
   for second, kinds in options {
-    invariant are_apart(options[..second])
-
     for index, kind in kinds {
       invariant every done in kinds[..index] {
         every first in 0..second { is_apart_from(done, options[first]) }
