@@ -51,3 +51,37 @@ code=0
 "$PROGRAM" check endless 2> err || code=$?
 test "$code" = 1
 grep -qF 'contains itself' err
+
+# 2,000 interfaces under one root, ten levels deep, each with ten overloads, five of which take the
+# root. Checking it and printing its steps may each take two seconds.
+seq 2000 | awk 'BEGIN { print "interface T0 {}"; split("string number boolean null list<T0>", type) }
+  {
+    print "interface T" $1 " : T" ($1 % 10 == 1 ? 0 : $1 - 1) " {"
+    for (at = 1; at <= 5; at++) {
+      print "f(a: T0, b: " type[at] ");"
+      print "f(a: T" $1 ", b: " type[at] ", c: null);"
+    }
+    print "}"
+  }' > family
+timeout 2 "$PROGRAM" check family
+timeout 2 "$PROGRAM" steps family > out
+grep -qF '2002. The parent of T2000 is T1999.' out
+test "$(grep -c ' For overload ' out)" = 20000
+
+# Lines of 100,000 ancestors, and a loop as long.
+{
+  echo 'interface T0 { f(a: T0, b: R100000); } record R0 {}'
+  seq 100000 | awk '{
+    print "interface T" $1 " : T" $1 - 1 " {}"
+    print "record R" $1 " : R" $1 - 1 " { m" $1 "?: integer; }"
+  }'
+} > deep
+echo 'T100000.f(new T100000, {m100000: 2.5, m1: 1.5})' | "$PROGRAM" run deep > out
+grep -qF '(inherited from T0)' out
+grep -qF 'b = {m1: 1, m100000: 2}' out
+
+seq 100000 | awk '{ print "interface T" $1 " : T" $1 % 100000 + 1 " {}" }' > loop
+code=0
+"$PROGRAM" check loop 2> err || code=$?
+test "$code" = 1
+test "$(grep -c 'inherits from itself' err)" = 100000
