@@ -34,7 +34,7 @@ It exits with 1 if the draft is rejected, 2 if the command line, a file or a cal
     }
 
 A parameter or a member is required (`a: T`), optional (`a?: T`) or has a default (`a: T = value`).
-Required parameters come first. There are no return types, variadic parameters or inheritance.
+Required parameters come first. There are no return types or variadic parameters.
 
 | Type | Kind of value | Conversion |
 |-|-|-|
@@ -46,21 +46,39 @@ Required parameters come first. There are no return types, variadic parameters o
 | `null` | null | |
 | `list<T>` | list | Converts the items from first to last |
 | a record | record | Converts its members in their declared order, and drops any others |
-| an interface | an instance of it | |
-| `A \| B` | those of A and B, which have to differ | Chooses A or B as an overload is chosen |
+| an interface | an instance of it, or of a descendant | Leaves it as it is |
+| `A \| B` | those of A and B, which may share no value | Chooses A or B as an overload is chosen |
 
 Values are written `undefined`, `null`, `true`, `-1.5`, `"text"`, `[1, 2]`, `{width: 2}` and
 `new Path`. A value is *missing* if it's left out or is `undefined`. Numbers are 64-bit floats, so a
 decimal is rounded as it's read, and they become strings as in JavaScript. The printed steps begin
 with the exact rules.
 
+## Inheritance
+
+An interface or a record may name one parent of its own sort. Its ancestors are its parent and that
+one's ancestors.
+
+    interface Node { appendChild(child: Node); }
+    interface Element : Node {}
+    record EventInit { bubbles: boolean = false; }
+    record MouseInit : EventInit { x: number; }
+
+- An instance of an interface is also an instance of all its ancestors, and never the reverse. So
+  `f(a: Node)` and `f(a: Element)` clash, and `Node | Element` is rejected. Two interfaces that only
+  share an ancestor can be told apart.
+- An interface has its parent's operations. Declaring one of the same name hides all the inherited
+  overloads of that name, for it and its descendants.
+- A record has its ancestors' members, the furthest ancestor's first, and then its own. It can't
+  declare a name that it inherits.
+
 ## How an overload is chosen
 
 1. The candidates are the overloads that take the call's number of arguments, not counting missing
    ones at the end.
-2. If there are several, the leftmost position where no two share a kind decides. An optional
-   parameter also takes a missing value, unless it's the last one counted. If there's no such
-   position, the draft is rejected:
+2. If there are several, the leftmost position where no value's kind fits two of them decides. An
+   optional parameter also takes a missing value, unless it's the last one counted. If there's no
+   such position, the draft is rejected:
 
        $ echo 'interface I { f(a: integer); f(b: number | null); }' > tmp/draft
        $ tmp/overloads check tmp/draft
@@ -77,12 +95,15 @@ with the exact rules.
 
 The proofs start from a parsed draft, and cover calls that return. None rules out a crash.
 
-Proved about choosing, given the kinds that each parameter takes and each argument has
-(src/dispatch.stet, src/choice.stet):
+Proved about choosing, given the kinds that each parameter takes and each argument has, and which
+interfaces descend from which (src/dispatch.stet, src/choice.stet, src/value.stet):
 - A clash is found for an argument count exactly when it has two or more candidates and no position
   tells them all apart. A draft in which one is found is rejected (src/generate.stet).
-- If there's no clash, a call whose arguments are of the kinds that an overload takes selects that
-  overload. No call selects an overload that can't take that many arguments.
+- No value fits two candidates at the deciding position. An overlap is found among a union's members
+  exactly when some value fits two of them.
+- If there's no clash, a call whose arguments are of the kinds that an overload takes, or are
+  instances of their descendants, selects that overload. No call selects an overload that can't take
+  that many arguments.
 - A count's only candidate gets every call. Among several, the leftmost separating position decides:
   the call goes to the candidate that takes that argument's kind. A primitive that none takes goes
   to the one that takes a string, or else a number, or else a boolean. Any other call is refused.
@@ -100,6 +121,7 @@ src/samples.stet):
   likewise, exactly when the argument is missing and it has one.
 - A value goes through its type's steps once each, in order, and each step gets what the one before
   it returned. A union's value is converted as the first substep that takes its kind says.
+- A step that checks a value's kind passes just the values that fit one of its kinds, unchanged.
 - A list's items are converted once each, from first to last, stopping at the first failure, which
   is the one reported. The result has each item's conversion in that item's place.
 - A record's members are converted once each, in the order that its steps list them, stopping at
@@ -107,7 +129,12 @@ src/samples.stet):
   and a member's default is used exactly when it's missing.
 
 Only tested:
-- Parsing, which also refuses two members of one name, as the proof about a record's result assumes.
+- Parsing, and that a record with two members of one name is refused, even if one is inherited. The
+  proof about a record's result assumes that.
+- Which interfaces descend from which. The proofs take that from a numbering (src/hierarchy.stet),
+  which is compared with following the parents, in every forest of six and in larger generated ones.
+- Which interface's operation a call runs, and that a record with a parent gets the steps and the
+  results of one whose members are written out.
 - That the proved code is given each overload as it was declared: its place among the others, which
   parameters are required, and their types and defaults.
 - The kinds of each type and value, and that every operation is checked for clashes. Which generated
@@ -117,10 +144,11 @@ Only tested:
 - Which steps each type gets, including that a record's follow its declared order and which member a
   union sends each kind to. So is what the other steps do, and thus which values convert, and to
   what.
-- The checks on names, unions and defaults, the limits on depth, and the exit codes. Which defaults
-  are accepted is compared with converting each in full.
+- The checks on names, parents and defaults, that every union is checked, the limits on depth, and
+  the exit codes. Which defaults are accepted is compared with converting each in full.
 - That the printed steps are the ones that run. A test follows the printed English on generated
   drafts and calls, and compares its step numbers and values with those from `run`. It reads and
-  spells numbers by the printed rules.
+  spells numbers by the printed rules, and finds ancestors by the printed parents.
 - Size: a list of a million items takes about a second. So do 10,000 overloads of one operation. If
   they take many argument counts, or thousands of them clash, that can grow to ten seconds or more.
+  2,000 interfaces under one root, with ten overloads each, take a tenth of a second.
