@@ -62,7 +62,8 @@ None.
 - A default is converted like a passed value, so `= {}` gets the record's own defaults. The draft is
   rejected if that conversion fails, or changes or drops anything that the default says. A wrong
   default is reported where it's declared, and not again at the defaults that would use it.
-- A record may contain itself, but a default that does so without end is rejected.
+- A record may contain itself, but a default that does so without end is rejected. So is each
+  default that would use it, since that has no end either.
 - Types and values may be written up to 100 levels deep. Conversion, with defaults filled in, may go
   1,000 deep. Beyond that, a default rejects the draft and a sample call exits with 2.
 - `null` converts only to the type `null`, and never to a primitive or an empty record.
