@@ -20,6 +20,9 @@ None.
    union.
 8. A record with a parent converts exactly as if its inherited members were written out before its
    own.
+9. Converting `null` to a record gives the same result, or the same failure, as converting `{}`.
+10. That `null` converts to a record has no bearing on which drafts are accepted. A record can be
+    told from the type `null`, and a default may not have `null` in a record's place.
 
 ## Other rules
 - For each argument count, a single position has to tell every candidate from every other.
@@ -66,6 +69,12 @@ None.
   default that would use it, since that has no end either.
 - Types and values may be written up to 100 levels deep. Conversion, with defaults filled in, may go
   1,000 deep. Beyond that, a default rejects the draft and a sample call exits with 2.
-- `null` converts only to the type `null`, and never to a primitive or an empty record.
+- `null` converts only to the type `null` and to a record, whether that's a parameter, a member or a
+  list's item. It's a passed value, so it gets the members' defaults and not the parameter's, and a
+  sample shows it without `(default)`.
+- `null` goes to the candidate, or the union's member, that takes a record, unless one declares
+  `null`. Then it goes to that one, by rule 2, so `Options | null` leaves it as it is.
+- Where `null` goes to a record, it has its own substep, after the one for other primitives, and a
+  union's first step names it last. Where `null` is declared, there's no such substep.
 - If any sample call can't be read or names no operation, no results are printed.
 - A sample may pass an instance of an interface that the draft doesn't define. No type takes it.
