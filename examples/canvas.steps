@@ -105,12 +105,13 @@ To convert a value to list<number>:
   3. Return the value.
 
 To convert a value to Pen:
-  1. Unless the value is a record, throw a TypeError.
-  2. Replace the value with a record of only the members that these steps define:
-    2.1. If the value's `width` is missing, let `width` be 1 converted to number. Otherwise, let `width` be the value's `width` converted to number.
-    2.2. If the value's `color` is missing, let `color` be "black" converted to string | null. Otherwise, let `color` be the value's `color` converted to string | null.
-    2.3. If the value's `dash` is missing, leave `dash` missing. Otherwise, let `dash` be the value's `dash` converted to list<integer>.
-  3. Return the value.
+  1. Unless the value is a record or null, throw a TypeError.
+  2. If the value is null, replace it with an empty record.
+  3. Replace the value with a record of only the members that these steps define:
+    3.1. If the value's `width` is missing, let `width` be 1 converted to number. Otherwise, let `width` be the value's `width` converted to number.
+    3.2. If the value's `color` is missing, let `color` be "black" converted to string | null. Otherwise, let `color` be the value's `color` converted to string | null.
+    3.3. If the value's `dash` is missing, leave `dash` missing. Otherwise, let `dash` be the value's `dash` converted to list<integer>.
+  4. Return the value.
 
 To convert a value to boolean:
   1. Unless the value is a string, a number or a boolean, throw a TypeError.

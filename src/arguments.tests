@@ -1,7 +1,7 @@
 import ./generate
 
 fn converted(parameters: Str, arguments: [Value]) -> Converted {
-  generated = generate.generate("interface I \{ f({parameters}); }")
+  generated = generate.generate("record R \{ n: number = 1; } interface I \{ f({parameters}); }")
   operation = generated.operations.get("I.f") else panic("f was declared")
   convert_all(generated.conversions, operation.bodies[0].bindings, arguments)
 }
@@ -31,6 +31,11 @@ test "a default isn't used for an empty value" {
   empty: Value = each(:null, :boolean(false), :number(0.0), :string(""), :list(Frozen.of([])))
   expect converted("a: null | boolean | number | string | list<null> = 1", [empty]).slots
     == [:passed(empty)]
+}
+
+test "null for a record gets the members' defaults, and not the parameter's" {
+  found = converted(each("a: R", "a?: R", `a: R = {n: 2}`), [:null])
+  expect found.slots is [:passed(value)] and value.literal() == `{n: 1}`
 }
 
 test "a default isn't used for a value that fails" {

@@ -20,6 +20,7 @@ pub type Step =
   | string_to_number
   | boolean_to_string
   | number_to_string
+  | null_to_record
   | drop_fraction
   | convert_items(type: Text)
   | convert_members(List<Binding>)
@@ -79,7 +80,8 @@ fn steps_for(type: Type, draft: Draft, interfaces: Hierarchy) -> List<Step> {
     :named(name) => match draft.definition(name) {
       :enumeration(words) => steps_for(:string, draft, interfaces) + [:expect_word(words)]
       :record(_) => [
-        :expect_kind([:record]),
+        :expect_kind([:record, :null]),
+        :null_to_record,
         :convert_members(draft.members_of(name).map(binding_for)),
       ]
       :interface(_) => [:expect_kind([:object(interfaces.place(name))])]

@@ -232,6 +232,7 @@ fn execute(conversions: Conversions, step: Step, take value: Value, depth: Size)
     (:string_to_number, :string(text)) => :number(text.to_float()
       else fail Refusal { reason: "{value.literal()} doesn't spell a number" })
     (:boolean_to_string, :boolean(_)) | (:number_to_string, :number(_)) => :string(value.literal())
+    (:null_to_record, :null) => :record(Frozen.of(Map()))
     (:drop_fraction, :number(number)) => :number(number.trunc())
     (:convert_items(type), :list(items)) => {
       :list(Frozen.of(convert_items(conversions, type, items, depth)))

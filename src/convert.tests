@@ -33,8 +33,8 @@ test "only 0 and the empty string are false" {
   expect outcome("boolean", each(`" "`, `"0"`, `"null"`, "-1", "0.5", "1e-300")) == "true"
 }
 
-test "null converts only to null, and nothing else does" {
-  type = each("string", "Rule", "Path", "Style", "list<null>", "boolean | Style | list<null>")
+test "null converts only to null or a record, and nothing else converts to null" {
+  type = each("string", "Rule", "Path", "list<null>", "list<Style>", "boolean | Path | list<Style>")
   expect outcome(type, "null") == "{type} step 1: x: the value is null"
   expect outcome("null", "null") == "null"
   for literal in ["undefined", "false", "0", `""`, "[]", `{}`, "new Path"] {
@@ -77,7 +77,7 @@ test "a union converts to the member of the value's kind, or else to a primitive
 
 test "a record gets its declared members, in their declared order" {
   expect outcome("Pen", `{extra: 1, color: 5, width: "2"}`) == `{width: 2, color: "5"}`
-  expect outcome("Pen", `{}`) == "Pen step 2: x.width: a required value is missing"
+  expect outcome("Pen", `{}`) == "Pen step 3: x.width: a required value is missing"
 }
 
 test "a member's default is used only if it's missing, and is converted too" {
@@ -87,6 +87,17 @@ test "a member's default is used only if it's missing, and is converted too" {
     == `{pen: {width: 0, color: null}, smooth: false}`
   expect outcome("Pen", `{width: 1, color: ""}`) == `{width: 1, color: ""}`
   expect outcome("Style", `{smooth: null}`) == "boolean step 1: x.smooth: the value is null"
+}
+
+test "null is taken as an empty record, and nothing else is" {
+  expect outcome("Style", "null") == `{pen: {width: 1, color: "black"}, smooth: true}`
+  expect outcome("Pen", "null") == "Pen step 3: x.width: a required value is missing"
+  expect outcome("Style", each("undefined", "false", "0", `""`, "[]", "new Path"))
+    .starts_with("Style step 1: x: the value is ")
+}
+
+test "a member that's null gets its record's defaults, and not its own" {
+  expect outcome("Style", `{pen: null}`) == "Pen step 3: x.pen.width: a required value is missing"
 }
 
 // Each of three members is declared in each way, and is left out, undefined, zero or wrong. The
@@ -135,6 +146,7 @@ test "a conversion may go 1,000 deep, and no deeper" {
   for level in 0..1000 { text.add("record D{level} \{ a: D{level + 1} = \{}; }") }
   conversions = conversion.for_draft(parse.read_draft("{text} record Subject \{ field: D0; }"))
 
-  expect convert(conversions, "D1", :record(Frozen.of(Map()))) succeeds
-  expect convert(conversions, "D0", :record(Frozen.of(Map()))) fails TooDeep {}
+  empty: Value = each(:record(Frozen.of(Map())), :null)
+  expect convert(conversions, "D1", empty) succeeds
+  expect convert(conversions, "D0", empty) fails TooDeep {}
 }

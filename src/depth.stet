@@ -9,6 +9,7 @@ pub type Measured = Map<(Text, Text), Size>
 
 // Returns how many levels it takes to convert the value, and fails with TooDeep if that's more than
 // are left after `depth`. A part that doesn't fit its type is taken to have no parts of its own.
+// So is null in a record's place, since a default that has it is rejected as changed.
 pub fn measure(
   conversions: Conversions,
   edit measured: Measured,

@@ -210,6 +210,21 @@ test "a default may not be changed by its conversion" {
     == [`the default for a would change to {width: 1} when converted to R`]
 }
 
+test "a default may not have null in a record's place, however deep" {
+  records = `record R { r?: R; } record Point { x: number; }`
+  (type, default, changed) =
+    each(("R", "null", `{}`), ("R", `{r: null}`, `{r: {}}`), ("list<R>", `[{}, null]`, `[{}, {}]`))
+  expect complaints(records + "record S \{ a: {type} = {default}; }")
+    == ["the default for a would change to {changed} when converted to {type}"]
+  expect complaints(records + `record S { a: Point = null; }`)
+    == ["the default for a doesn't convert to Point at a.x: a required value is missing"]
+}
+
+test "a default of null for its own record is wrong, and not endless" {
+  expect complaints(`record R { a: R = null; } interface I { f(r: R = {}); }`)
+    == [`the default for a would change to {} when converted to R`]
+}
+
 test "a wrong default is reported only where it's declared" {
   expect complaints(`record R { a: null = 1; } interface I { f(r: R = {}); }`)
     == ["the default for a doesn't convert to null: the value is a number"]

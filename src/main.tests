@@ -368,14 +368,109 @@ test "the steps list each interface's parent, and a record's inherited members" 
       2. Return the value.
 
     To convert a value to KeyInit:
-      1. Unless the value is a record, throw a TypeError.
-      2. Replace the value with a record of only the members that these steps define:
-        2.1. If the value's `bubbles` is missing, let `bubbles` be false converted to boolean. Otherwise, let `bubbles` be the value's `bubbles` converted to boolean.
-        2.2. If the value's `repeat` is missing, leave `repeat` missing. Otherwise, let `repeat` be the value's `repeat` converted to boolean.
-      3. Return the value.
+      1. Unless the value is a record or null, throw a TypeError.
+      2. If the value is null, replace it with an empty record.
+      3. Replace the value with a record of only the members that these steps define:
+        3.1. If the value's `bubbles` is missing, let `bubbles` be false converted to boolean. Otherwise, let `bubbles` be the value's `bubbles` converted to boolean.
+        3.2. If the value's `repeat` is missing, leave `repeat` missing. Otherwise, let `repeat` be the value's `repeat` converted to boolean.
+      4. Return the value.
 
     """
   with_draft(draft, () => {
     expect run_command("steps draft") == CommandResult { stdout }
+  })
+}
+
+test "null gives the same record as an empty one, or the same failure" with scenarios {
+  draft = """
+    record Base \{ capture: boolean = false; }
+    record Options : Base \{ once: boolean = true; delay?: integer; }
+    record Point \{ x: number; }
+    interface I \{
+      listen(options: Options);
+      move(to: Point);
+    }
+    """
+  input = """
+    I.listen(null)
+    I.listen(\{})
+    I.move(null)
+    I.move(\{})
+    """
+  stdout = """
+    I.listen(null)
+      1.    count is 1
+      2.    select overload 1, listen(options: Options)
+      4.1.  options = \{capture: false, once: true}
+      4.2.  call overload 1
+
+    I.listen(\{})
+      1.    count is 1
+      2.    select overload 1, listen(options: Options)
+      4.1.  options = \{capture: false, once: true}
+      4.2.  call overload 1
+
+    I.move(null)
+      1.    count is 1
+      2.    select overload 1, move(to: Point)
+      4.1.  TypeError: to.x: a required value is missing (step 3 of converting to Point)
+
+    I.move(\{})
+      1.    count is 1
+      2.    select overload 1, move(to: Point)
+      4.1.  TypeError: to.x: a required value is missing (step 3 of converting to Point)
+
+    """
+  with_draft(draft, () => {
+    expect run_command("run draft", input: input) == CommandResult { exit_code: 3, stdout }
+  })
+}
+
+test "null is an empty record as a member and as a list's item" with scenarios {
+  draft = """
+    record Pen \{ width: number = 1; }
+    record Style \{ pen?: Pen; pens?: list<Pen>; label?: string; }
+    interface I \{
+      draw(style: Style);
+    }
+    """
+  input = """
+    I.draw(\{pen: null, pens: [\{width: 2}, null]})
+    I.draw(\{pens: null})
+    I.draw(\{label: null})
+    """
+  stdout = """
+    I.draw(\{pen: null, pens: [\{width: 2}, null]})
+      1.    count is 1
+      2.    select overload 1, draw(style: Style)
+      4.1.  style = \{pen: \{width: 1}, pens: [\{width: 2}, \{width: 1}]}
+      4.2.  call overload 1
+
+    I.draw(\{pens: null})
+      1.    count is 1
+      2.    select overload 1, draw(style: Style)
+      4.1.  TypeError: style.pens: the value is null (step 1 of converting to list<Pen>)
+
+    I.draw(\{label: null})
+      1.    count is 1
+      2.    select overload 1, draw(style: Style)
+      4.1.  TypeError: style.label: the value is null (step 1 of converting to string)
+
+    """
+  with_draft(draft, () => {
+    expect run_command("run draft", input: input) == CommandResult { exit_code: 3, stdout }
+  })
+}
+
+test "a default of null for a record rejects the draft" with scenarios {
+  draft = """
+    record Options \{ once: boolean = false; }
+    interface I \{
+      f(options: Options = null);
+    }
+    """
+  stderr = "draft:3:5: the default for options would change to \{} when converted to Options\n"
+  with_draft(draft, () => {
+    expect run_command("check draft") == CommandResult { exit_code: 1, stderr }
   })
 }

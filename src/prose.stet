@@ -125,6 +125,7 @@ fn step_item(step: Step) -> Item {
       + "or throw a TypeError if it spells none."
     :boolean_to_string => `If the value is a boolean, replace it with "true" or "false".`
     :number_to_string => "If the value is a number, replace it with its spelling."
+    :null_to_record => "If the value is null, replace it with an empty record."
     :drop_fraction => "Round the value toward 0 to a whole number."
     :convert_items(type) =>
       "Replace each item, from first to last, with that item converted to {type}."

@@ -118,6 +118,7 @@ fn follow_step(pages: Pages, words: Str, substeps: [Sentence], value: Value) -> 
   }
 
   match value {
+    :null if words.contains("with an empty record") => parse_value(`{}`)
     :boolean(truth) if words.contains("true with 1") => parse_value(if truth { "1" } else { "0" })
     :boolean(truth) if words.contains(`with "true" or "false"`) => :string("{truth}")
     :number(number) if words.contains("false if it is 0") => :boolean(number != 0.0)

@@ -51,6 +51,7 @@ type Member =
   | link(Link, to: RecordNumber)
   | written(to: RecordNumber)
   | misspelled(to: RecordNumber)
+  | nulled(to: RecordNumber)
   | required
   | unconvertible
 
@@ -68,6 +69,7 @@ test "defaults are accepted exactly when each converts in full and keeps what it
         :link(link, to) => link.member(index, to)
         :written(to) => "m{index}: D{to} = \{m0: \{}};"
         :misspelled(to) => "m{index}: D{to} = \{n0: 1};"
+        :nulled(to) => "m{index}: D{to} = null;"
         :required => "m{index}: null;"
         :unconvertible => "m{index}: null = 1;"
       })
