@@ -149,13 +149,15 @@ spec fn is_taken(options: [List<Kind>], kind: Kind) -> Bool {
 
 // The kind that a value is treated as. This spells out the order, so that it checks `primitives`.
 spec fn treated_as(options: [List<Kind>], kind: Kind) -> Kind {
-  if is_taken(options, kind) or kind is not :boolean | :number | :string { return kind }
+  if is_taken(options, kind) { return kind }
+  if kind is :null { return :record }
+  if kind is not :boolean | :number | :string { return kind }
   if is_taken(options, :string) { return :string }
   if is_taken(options, :number) { :number } else { :boolean }
 }
 
-// Returns a check for each option that takes anything, and then at most one for the primitives
-// that none takes.
+// Returns a check for each option that takes anything, then at most one for the primitives that
+// none takes, and then one for null if none takes it and one takes a record.
 pub fn checks_for(options: [List<Kind>]) -> List<Check> {
   claim every check in result {
     check.option < options.size and not options[check.option].is_empty()
@@ -188,14 +190,17 @@ pub fn checks_for(options: [List<Kind>]) -> List<Check> {
     if not kinds.is_empty() { checks.push(Check { kinds, option }) }
   }
 
-  if fallback(options) is some(check) { checks.push(check) }
+  if primitive_fallback(options) is some(check) { checks.push(check) }
+  if null_fallback(options) is some(check) { checks.push(check) }
   checks
 }
 
-fn fallback(options: [List<Kind>]) -> Check? {
+fn primitive_fallback(options: [List<Kind>]) -> Check? {
   claim every kind: Kind {
     (result is some(check) and is_among(kind, check.kinds))
-      == (not is_taken(options, kind) and is_taken(options, treated_as(options, kind)))
+      == (kind is not :null
+        and not is_taken(options, kind)
+        and is_taken(options, treated_as(options, kind)))
   }
 
   untaken = primitives.filter(kind => option_taking(options, kind) is none)
@@ -206,6 +211,12 @@ fn fallback(options: [List<Kind>]) -> Check? {
   }
 
   none
+}
+
+// An option that declares null keeps it, even if another takes a record.
+fn null_fallback(options: [List<Kind>]) -> Check? {
+  if option_taking(options, :null) is not none { return none }
+  Check { kinds: [:null], option: try option_taking(options, :record) }
 }
 
 fn option_taking(options: [List<Kind>], kind: Kind) -> Size? {

@@ -34,8 +34,25 @@ test "a primitive that no option takes goes to a string, else a number, else a b
   expect chosen([[:list], [:record]], :string) is none
 }
 
+test "null goes to the option that takes a record, by the last check" {
+  expect checks_for([[:record], [:number]]) == [
+    Check { kinds: [:record], option: 0 },
+    Check { kinds: [:number], option: 1 },
+    Check { kinds: [:string, :boolean], option: 1 },
+    Check { kinds: [:null], option: 0 },
+  ]
+}
+
+test "an option that takes null keeps it, and a record gets no check for it" {
+  expect chosen([[:record], [:null]], :null) == 1
+  expect chosen([[:null], [:record]], :null) == 0
+  expect checks_for(each([[:record], [:null]], [[:list], [:record, :null]])).size == 2
+}
+
 test "no other kind falls back" {
   expect chosen([[:string], [:number]], each(:missing, :null, :list, :record)) is none
+  expect chosen([[:record], [instance("A")]], each(:missing, :boolean, :number, :list)) is none
+  expect chosen([[:null], [:list]], :record) is none
 }
 
 test "an interface overlaps its ancestor, at the descendant, and not its sibling" {

@@ -75,6 +75,12 @@ test "a union converts to the member of the value's kind, or else to a primitive
   expect outcome("Path | null", "0") == "Path | null step 1: x: the value is a number"
 }
 
+test "a union converts null to its record, unless it has null as a member" {
+  expect outcome("boolean | Style | list<null>", "null") == outcome("Style", `{}`)
+  expect outcome("Pen | string", "null") == "Pen step 3: x.width: a required value is missing"
+  expect outcome(each("Style | null", "null | Style", "Pen | boolean | null"), "null") == "null"
+}
+
 test "a record gets its declared members, in their declared order" {
   expect outcome("Pen", `{extra: 1, color: 5, width: "2"}`) == `{width: 2, color: "5"}`
   expect outcome("Pen", `{}`) == "Pen step 3: x.width: a required value is missing"

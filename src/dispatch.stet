@@ -66,10 +66,11 @@ spec fn is_expected(shapes: [Shape], count: Int, position: Int, kind: Kind) -> B
 }
 
 // A primitive that no candidate expects is treated as a string, or else a number, or else a
-// boolean.
+// boolean. Null that none expects is treated as a record.
 spec fn treated_as(shapes: [Shape], count: Int, position: Int, kind: Kind) -> Kind {
-  if kind is not :boolean | :number | :string { return kind }
+  if kind is not :null | :boolean | :number | :string { return kind }
   if is_expected(shapes, count, position, kind) { return kind }
+  if kind is :null { return :record }
   if is_expected(shapes, count, position, :string) { return :string }
   if is_expected(shapes, count, position, :number) { :number } else { :boolean }
 }

@@ -9,6 +9,7 @@ const definitions = """
   interface G : C \{}
   record Q \{ n: integer; }
   record R : Q \{ s: string | null = "d"; r?: R; }
+  record O \{ once: boolean = false; r?: O; }
   """
 
 // `kinds` has a letter for each kind of value in the type, and `sample` is one of its values. An
@@ -27,6 +28,8 @@ pub table SmallType | spelling: Str           | kinds: Str | sample: Str {
   child             | "C"                     | "CG"       | "new G"
   sibling           | "D"                     | "D"        | "new D"
   cousins           | "G | D"                 | "GD"       | "new D"
+  settings          | "O | boolean"           | "rb"       | `{}`
+  nullable          | "O | null"              | "r0"       | "null"
 }
 
 // The parameters from `required` on are optional, and have defaults if `has_defaults` is set.
@@ -135,7 +138,13 @@ pub fn selected(overloads: [SmallOverload], arguments: [SmallValue]) -> Size? {
 
   position = separating_position(candidates, count) else panic("the draft is accepted")
   letter = arguments[position].letter
-  for wanted in (if "bns".contains(letter) { "{letter}snb" } else { "{letter}" }).bytes {
+  fallbacks = match letter {
+    "b" | "n" | "s" => "snb"
+    "0" => "r"
+    else => ""
+  }
+
+  for wanted in "{letter}{fallbacks}".bytes {
     for candidate in candidates {
       if candidate.letters(count, position).has(wanted) { return overloads.find(candidate) }
     }

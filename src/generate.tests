@@ -212,12 +212,21 @@ test "a default may not be changed by its conversion" {
 
 test "a default may not have null in a record's place, however deep" {
   records = `record R { r?: R; } record Point { x: number; }`
-  (type, default, changed) =
-    each(("R", "null", `{}`), ("R", `{r: null}`, `{r: {}}`), ("list<R>", `[{}, null]`, `[{}, {}]`))
+  (type, default, changed) = each(
+    ("R", "null", `{}`),
+    ("R", `{r: null}`, `{r: {}}`),
+    ("list<R>", `[{}, null]`, `[{}, {}]`),
+    ("R | boolean", "null", `{}`),
+    ("list<string | R>", `["a", null]`, `["a", {}]`),
+  )
   expect complaints(records + "record S \{ a: {type} = {default}; }")
     == ["the default for a would change to {changed} when converted to {type}"]
   expect complaints(records + `record S { a: Point = null; }`)
     == ["the default for a doesn't convert to Point at a.x: a required value is missing"]
+}
+
+test "a record can be told from null, so a union of the two may default to null" {
+  expect complaints(`record R {} interface I { f(a: R); f(a: null); g(a: R | null = null); }`) == []
 }
 
 test "a default of null for its own record is wrong, and not endless" {

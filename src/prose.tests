@@ -291,6 +291,7 @@ const odd_values: List<Text> = [
   `[true, "a"]`,
   `[{n: "2", s: null}, null]`,
   `{}`,
+  `{n: 1, r: null}`,
   `{s: 0, n: true, r: {n: 1}}`,
   `{n: 1, s: undefined, r: {s: []}}`,
 ]
