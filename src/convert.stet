@@ -58,6 +58,16 @@ spec fn stays_within(depth: Size) -> Bool {
   }
 }
 
+// The step that converts the members, if this type has a record's steps.
+spec fn members_step(conversions: Conversions, type: Str) -> Step? {
+  [:expect_kind(kinds), :null_to_record, last] = try conversions.steps.get(type) else return none
+  if kinds == [:record, :null] and last is :convert_members(_) { last } else { none }
+}
+
+spec fn or_empty(value: Value) -> Value {
+  if value is :null { :record(Frozen.of(Map())) } else { value }
+}
+
 pub fn convert(conversions: Conversions, type: Str, take value: Value) -> Value {
   convert_value(conversions, type, value, 0)
 }
@@ -88,6 +98,21 @@ fn convert_value(conversions: Conversions, type: Str, take value: Value, depth: 
       and comes_from(all, all.size, value, result, depth + 1)
   }
 
+  // A record's outcome is that of converting the value's members, of which null has none.
+  spec reaches_members = depth < depth_limit and (old value) is :record(_) | :null
+  claim if reaches_members and members_step(conversions, type) is some(last) {
+    if succeeds {
+      execute(conversions, last, or_empty(value), depth + 1) returns output
+        and identical(result, output)
+    } else if fails Refusal(refusal) {
+      execute(conversions, last, or_empty(value), depth + 1) fails Refusal(cause)
+        and refusal == Refusal { ..cause, step: cause.step else StepNumber { type, number: 3 } }
+    } else {
+      execute(conversions, last, or_empty(value), depth + 1) fails TooDeep(_)
+    }
+  }
+
+  claim if depth >= depth_limit { fails TooDeep(_) }
   claim before convert_value(_, _, _, inner) { inner > depth }
   claim stays_within(depth) and converted_at(depth) == 0
   claim if succeeds { convert_value never failed }
@@ -100,6 +125,14 @@ fn convert_value(conversions: Conversions, type: Str, take value: Value, depth: 
   for index, step in steps {
     invariant executed_at(depth + 1) == index
     invariant comes_from(steps, index, first, current, depth + 1)
+    invariant if reaches_members and members_step(conversions, type) is some(last) {
+      match index {
+        0 | 1 => identical(current, first)
+        2 => identical(current, or_empty(first))
+        else => execute(conversions, last, or_empty(first), depth + 1) returns output
+          and identical(current, output)
+      }
+    }
 
     current = execute(conversions, step, current, depth + 1) catch Refusal(refusal) {
       fail Refusal { ..refusal, step: refusal.step else StepNumber { type, number: index + 1 } }
@@ -198,6 +231,9 @@ fn execute(conversions: Conversions, step: Step, take value: Value, depth: Size)
   }
 
   claim if succeeds and step is :expect_kind(_) { identical(result, value) }
+
+  // Null is replaced with an empty record, and no other value is touched.
+  claim if step is :null_to_record { succeeds and identical(result, or_empty(value)) }
 
   // A union's value is converted by the first route that takes its kind.
   claim if succeeds and step is :convert_by_kind(routes) {
@@ -407,4 +443,31 @@ fn convert_members(
   }
 
   converted
+}
+
+// Nothing calls this, which is here for its claim. That covers any depth, and so a parameter, a
+// member and a list's item alike.
+pub fn null_converts_as_an_empty_record(
+  conversions: Conversions,
+  type: Str,
+  depth: Size,
+) -> ProofOnly<Bool> {
+  claim if members_step(conversions, type) is not none { result }
+
+  of_null = ending(conversions, type, :null, depth)
+  of_empty = ending(conversions, type, :record(Frozen.of(Map())), depth)
+  proof_only(identical(of_null, of_empty))
+}
+
+type Ending = converted(Value) | refused(Refusal) | too_deep
+
+fn ending(conversions: Conversions, type: Str, value: Value, depth: Size) -> Ending {
+  converted = convert_value(conversions, type, value, depth) catch failure {
+    return match failure {
+      Refusal(refusal) => :refused(refusal)
+      TooDeep(_) => :too_deep
+    }
+  }
+
+  :converted(converted)
 }

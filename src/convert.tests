@@ -102,6 +102,18 @@ test "null is taken as an empty record, and nothing else is" {
     .starts_with("Style step 1: x: the value is ")
 }
 
+test "null and an empty record end alike, wherever a record is asked for" {
+  (type, literal) = each(
+    ("T", "?"),
+    ("list<T>", `[{width: 1}, ?]`),
+    ("string | T", "?"),
+    ("list<T | list<T>>", "[?, [?]]"),
+    ("Style", `{pen: ?}`),
+  )
+  asked = type.replace("T", each("Pen", "Style"))
+  expect outcome(asked, literal.replace("?", "null")) == outcome(asked, literal.replace("?", `{}`))
+}
+
 test "a member that's null gets its record's defaults, and not its own" {
   expect outcome("Style", `{pen: null}`) == "Pen step 3: x.pen.width: a required value is missing"
 }
