@@ -45,6 +45,13 @@ code=0
 test "$code" = 3
 grep -qF 'TypeError: c[999999]: the value is null' out
 
+# Null picks the one record out of 10,001 overloads, and a million more nulls become records.
+{ echo 'record R { n: integer = 7; }'; overloads 'f(a: string, b: R, c: list<R>);'; } > nullable
+{ echo 'I.f(1, null, ['; seq 1000000 | sed 's/.*/null,/'; echo '])'; } > calls
+"$PROGRAM" run nullable calls > out
+grep -qF '3.10002. select overload 10001,' out
+test "$(grep -oF '{n: 7}' out | wc -l)" = 1000001
+
 # A default that contains itself reaches the deepest recursion that there is.
 echo 'record R { next: R = {}; }' > endless
 code=0
