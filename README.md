@@ -45,7 +45,7 @@ Required parameters come first. There are no return types or variadic parameters
 | an enum | string | As `string`, and has to be one of the enum's strings |
 | `null` | null | |
 | `list<T>` | list | Converts the items from first to last |
-| a record | record | Converts its members in their declared order, and drops any others |
+| a record | record | Converts its members in their declared order, and drops any others. Also takes `null`, as `{}` |
 | an interface | an instance of it, or of a descendant | Leaves it as it is |
 | `A \| B` | those of A and B, which may share no value | Chooses A or B as an overload is chosen |
 
@@ -53,6 +53,11 @@ Values are written `undefined`, `null`, `true`, `-1.5`, `"text"`, `[1, 2]`, `{wi
 `new Path`. A value is *missing* if it's left out or is `undefined`. Numbers are 64-bit floats, so a
 decimal is rounded as it's read, and they become strings as in JavaScript. The printed steps begin
 with the exact rules.
+
+`null` isn't missing. Where a record is asked for, it's taken as `{}`, so it gets the members'
+defaults and not the parameter's. A union with a record does that too, unless it also has `null` as
+a member: `Pen | null` leaves `null` as it is. A default has to be written as it's meant, so
+`pen: Pen = null` rejects the draft.
 
 ## Inheritance
 
@@ -88,7 +93,8 @@ one's ancestors.
          overloads 1 and 2 both apply if argument 1 is a number
 
 3. The call goes to the candidate that takes that argument's kind. A boolean, number or string that
-   none takes goes to the one that takes a string, or else a number, or else a boolean.
+   none takes goes to the one that takes a string, or else a number, or else a boolean. If none takes
+   `null`, it goes to the one that takes a record.
 4. The choice is final. If a conversion then fails, no other overload is tried.
 
 ## What's proved and what's tested
@@ -106,7 +112,8 @@ interfaces descend from which (src/dispatch.stet, src/choice.stet, src/value.ste
   that many arguments.
 - A count's only candidate gets every call. Among several, the leftmost separating position decides:
   the call goes to the candidate that takes that argument's kind. A primitive that none takes goes
-  to the one that takes a string, or else a number, or else a boolean. Any other call is refused.
+  to the one that takes a string, or else a number, or else a boolean. If none takes `null`, it goes
+  to the one that takes a record. Any other call is refused.
 
 Proved about the groups of overloads that are found for a clash report (src/groups.stet):
 - Each group really clashes, and the reason that it has for each position is true.
@@ -127,6 +134,8 @@ src/samples.stet):
 - A record's members are converted once each, in the order that its steps list them, stopping at
   the first that fails or is required and missing. The result has just those members, in that order,
   and a member's default is used exactly when it's missing.
+- A record's steps give `null` the same result, or the same failure, as an empty record, at any
+  depth.
 
 Only tested:
 - Parsing, and that a record with two members of one name is refused, even if one is inherited. The
@@ -141,11 +150,12 @@ Only tested:
   drafts are accepted, and where generated calls go, is compared with a model.
 - That every group is printed, with the right signatures, and that none has an overload to spare.
   Both are compared with models that try every set of overloads.
-- Which steps each type gets, including that a record's follow its declared order and which member a
-  union sends each kind to. So is what the other steps do, and thus which values convert, and to
-  what.
+- Which steps each type gets, including that a record's take `null` and follow its declared order,
+  and which member a union sends each kind to. So is what the other steps do, and thus which values
+  convert, and to what.
 - The checks on names, parents and defaults, that every union is checked, the limits on depth, and
-  the exit codes. Which defaults are accepted is compared with converting each in full.
+  the exit codes. Which defaults are accepted is compared with converting each in full. That
+  a default with `null` in a record's place is rejected is tested by examples.
 - That the printed steps are the ones that run. A test follows the printed English on generated
   drafts and calls, and compares its step numbers and values with those from `run`. It reads and
   spells numbers by the printed rules, and finds ancestors by the printed parents.
