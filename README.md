@@ -99,7 +99,8 @@ one's ancestors.
 
 ## What's proved and what's tested
 
-The proofs start from a parsed draft, and cover calls that return. None rules out a crash.
+The proofs are about what the program works out from a draft that it has read. Reading drafts and
+calls is only tested, and so is everything that's printed. No proof rules out a crash or a hang.
 
 Proved about choosing, given the kinds that each parameter takes and each argument has, and which
 interfaces descend from which (src/dispatch.stet, src/choice.stet, src/value.stet):
@@ -115,10 +116,10 @@ interfaces descend from which (src/dispatch.stet, src/choice.stet, src/value.ste
   to the one that takes a string, or else a number, or else a boolean. If none takes `null`, it goes
   to the one that takes a record. Any other call is refused.
 
-Proved about the groups of overloads that are found for a clash report (src/groups.stet):
-- Each group really clashes, and the reason that it has for each position is true.
-- Of any overloads that clash among themselves, at least two are shown, though maybe in different
-  groups, and one is the last of a group. So taking out the last of each group leaves no clash.
+Proved about clash reports, each of which lists a group of overloads (src/groups.stet):
+- Each group really clashes, and its reason for each position is true.
+- Whenever some overloads clash, at least two of them are listed, though maybe in different groups.
+- Taking out the last overload of each group leaves no clash.
 
 Proved about converting, given the steps for each type (src/arguments.stet, src/convert.stet,
 src/samples.stet):
@@ -126,22 +127,27 @@ src/samples.stet):
   right, stopping at the first failure and no sooner.
 - Each parameter gets its own argument converted to its own type. It gets its default, converted
   likewise, exactly when the argument is missing and it has one.
-- A value goes through its type's steps once each, in order, and each step gets what the one before
-  it returned. A union's value is converted as the first substep that takes its kind says.
+- If any part of an argument fails to convert, so does the argument.
+- A value that converts has gone through all its type's steps, once each and in order, each step
+  taking the last one's result. A union uses the first of its substeps that takes the value's kind.
 - A step that checks a value's kind passes just the values that fit one of its kinds, unchanged.
-- A list's items are converted once each, from first to last, stopping at the first failure, which
-  is the one reported. The result has each item's conversion in that item's place.
-- A record's members are converted once each, in the order that its steps list them, stopping at
-  the first that fails or is required and missing. The result has just those members, in that order,
-  and a member's default is used exactly when it's missing.
-- A record's steps give `null` the same result, or the same failure, as an empty record, at any
-  depth.
+- A list that converts has had its items converted once each, from first to last. Each result is in
+  its item's place.
+- A record that converts has had its members converted once each, in the order that its steps list
+  them, and no required one is missing. The result has just those members, in that order, and a
+  member's default is used exactly when it's missing.
+- Converting `null` to a record gives the same result, or the same failure, as converting `{}`.
 
 Only tested:
-- Parsing, and that a record with two members of one name is refused, even if one is inherited. The
-  proof about a record's result assumes that.
+- How an argument fails. Its conversion stops at the first item or member that fails, and that's the
+  failure reported. The proofs show that one pass over a list or a record stops there. They don't
+  show that the failure reaches the caller unchanged, that nothing is converted again on the way, or
+  that a value is refused only when one of its steps refuses it.
+- That a record with two members of one name is refused, even if one is inherited. The proof about a
+  record's result assumes that.
 - Which interfaces descend from which. The proofs take that from a numbering (src/hierarchy.stet),
-  which is compared with following the parents, in every forest of six and in larger generated ones.
+  which is compared with following the parents, for every way that six interfaces can inherit and
+  for larger generated families.
 - Which interface's operation a call runs, and that a record with a parent gets the steps and the
   results of one whose members are written out.
 - That the proved code is given each overload as it was declared: its place among the others, which
@@ -150,15 +156,18 @@ Only tested:
   drafts are accepted, and where generated calls go, is compared with a model.
 - That every group is printed, with the right signatures, and that none has an overload to spare.
   Both are compared with models that try every set of overloads.
-- Which steps each type gets, including that a record's take `null` and follow its declared order,
-  and which member a union sends each kind to. So is what the other steps do, and thus which values
-  convert, and to what.
+- Which steps each type gets. That includes that a record's steps take `null` and follow its
+  declared order, and which member of a union gets each kind of value, such as `null`.
+- What the steps for booleans, numbers, strings and enums do, and so which values convert to those,
+  and to what.
 - The checks on names, parents and defaults, that every union is checked, the limits on depth, and
   the exit codes. Which defaults are accepted is compared with converting each in full. That
   a default with `null` in a record's place is rejected is tested by examples.
-- That the printed steps are the ones that run. A test follows the printed English on generated
-  drafts and calls, and compares its step numbers and values with those from `run`. It reads and
-  spells numbers by the printed rules, and finds ancestors by the printed parents.
+- That the printed steps are the ones that run, and that `run` shows what they did. A test follows
+  the printed English on generated drafts and calls, and compares its step numbers and values with
+  those from `run`. It reads and spells numbers by the printed rules, and finds ancestors by the
+  printed parents.
 - Size: a list of a million items takes about a second. So do 10,000 overloads of one operation. If
-  they take many argument counts, or thousands of them clash, that can grow to ten seconds or more.
-  2,000 interfaces under one root, with ten overloads each, take a tenth of a second.
+  they take many argument counts, or thousands of them clash, that can grow to ten seconds or more,
+  and to nearly a minute if the interfaces that clash have children. 2,000 interfaces under one
+  root, with ten overloads each, take a tenth of a second.
