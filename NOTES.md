@@ -57,6 +57,8 @@ None.
   it. A sample call to an inherited one has `(inherited from Node)` at the end of its first line.
 - Steps name the declared interface, and never its descendants. If any interface has a parent, a
   section called Inheritance follows Numbers, with each one's parent in the order they're written.
+- A type gets printed steps only if a parameter or a member names it, alone or within a list or a
+  union. That counts the members of a record that nothing names, though that record gets none.
 - A record's steps list its inherited members too, and the checks on defaults count them.
 - Drafts and calls are UTF-8, with or without a byte-order mark. A line ends in LF, CR LF or CR.
 - Strings have JSON's escapes, except that half a surrogate pair, such as `"\ud800"`, is refused.
@@ -65,6 +67,8 @@ None.
 - A default is converted like a passed value, so `= {}` gets the record's own defaults. The draft is
   rejected if that conversion fails, or changes or drops anything that the default says. A wrong
   default is reported where it's declared, and not again at the defaults that would use it.
+- In "would change to …", the value is shown without the members' defaults filled in, since that's
+  what the editor should write.
 - A record may contain itself, but a default that does so without end is rejected. So is each
   default that would use it, since that has no end either.
 - Types and values may be written up to 100 levels deep. Conversion, with defaults filled in, may go

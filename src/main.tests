@@ -655,3 +655,32 @@ test "null still goes to an overload or a union that declares it" with scenarios
     expect run_command("run draft", input: "I.f(null) I.g(null)") == CommandResult { stdout }
   })
 }
+
+test "a default that would change is shown without the members' defaults" with scenarios {
+  draft = """
+    record O \{ a: integer; b: boolean = true; }
+    interface I \{
+      g(o: O = \{a: 1.5});
+    }
+    """
+  stderr = "draft:3:5: the default for o would change to \{a: 1} when converted to O\n"
+  with_draft(draft, () => {
+    expect run_command("check draft") == CommandResult { exit_code: 1, stderr }
+  })
+}
+
+fn types_with_steps(draft: Str) -> List<Text> {
+  write_file("draft", draft)
+  printed = run_command("steps draft")
+  expect printed.exit_code == 0
+  printed.stdout.lines().filter_map(line => "{try line.strip_prefix("To convert a value to ")}")
+}
+
+test "a type gets printed steps only if a parameter or a member names it" with scenarios {
+  types = `enum Side { "left", "right" } record Spare { on: boolean; }`
+  with_draft("", () => {
+    expect types_with_steps(types) == ["boolean:"]
+    expect types_with_steps(types + `interface I { f(a: list<Side | null>); }`)
+      == ["boolean:", "list<Side | null>:", "Side | null:", "Side:", "null:"]
+  })
+}
