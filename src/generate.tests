@@ -246,6 +246,13 @@ test "a default that contains itself is rejected" {
     ]
 }
 
+test "each default on a loop is rejected, and so is one that uses them" {
+  draft = `record A { b: B = {}; } record B { a: list<A> | string = [{}]; }`
+    + `interface I { f(a: A = {}); }`
+  fault = "contains itself, or nests too deeply, once its own defaults are filled in"
+  expect complaints(draft) == ["b", "a", "a"].map(name => "the default for {name} {fault}")
+}
+
 test "a draft is rejected exactly when the model says so" (
   others: List<SmallOverload>,
   last: SmallOverload,

@@ -684,3 +684,23 @@ test "a type gets printed steps only if a parameter or a member names it" with s
       == ["boolean:", "list<Side | null>:", "Side | null:", "Side:", "null:"]
   })
 }
+
+test "a default of its own record has an end if it gives that member a value" with scenarios {
+  draft = """
+    record Options \{ smooth: boolean = false; fallback: Options | null = \{fallback: null}; }
+    interface I \{
+      f(o: Options = \{});
+    }
+    """
+  stdout = """
+    I.f()
+      1.    count is 0
+      2.    select overload 1, f(o: Options = \{})
+      5.1.  o = \{smooth: false, fallback: \{smooth: false, fallback: null}} (default)
+      5.2.  call overload 1
+
+    """
+  with_draft(draft, () => {
+    expect run_command("run draft", input: "I.f()\n") == CommandResult { stdout }
+  })
+}

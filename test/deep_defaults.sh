@@ -1,0 +1,59 @@
+#!/bin/sh
+# Each command of $PROGRAM has two seconds to reject a large draft whose defaults go too deep.
+set -eu
+
+# Expects this many defaults in the file `draft` to be reported as too deep, and nothing else.
+expect_too_deep() {
+  for command in check steps run; do
+    code=0
+    timeout 2 "$PROGRAM" "$command" draft < /dev/null > out 2> err || code=$?
+    test "$code" = 1 || { echo "$command, $2: expected exit code 1, but got $code"; exit 1; }
+    test ! -s out
+    test "$(wc -l < err)" = "$1"
+    test "$(grep -c 'contains itself, or nests too deeply' err)" = "$1"
+  done
+}
+
+members() { seq "$1" | sed 's/.*/m&: boolean = false;/'; }
+
+# 2,000 interfaces under one root, ten levels deep, with 20,000 parameters that default to an R0.
+interfaces() {
+  echo 'interface T0 {}'
+  seq 2000 | awk '{
+    print "interface T" $1 " : T" ($1 % 10 == 1 ? 0 : $1 - 1) " {"
+    for (at = 1; at <= 5; at++) {
+      print "f" at "(a: T0, o: R0 = {}); f" at "(a: string, o: R0 = {});"
+    }
+    print "}"
+  }'
+}
+
+for size in 30 250; do
+  { echo "record R0 { $(members $size) fallback: R0 = {}; }"; interfaces; } > draft
+  expect_too_deep 20001 "an endless record with $size members"
+done
+
+{
+  echo "record R0 { $(members 30) other: R1 = {}; } record R1 { $(members 30) other: R0 = {}; }"
+  interfaces
+} > draft
+expect_too_deep 20002 'two records that have each other as defaults'
+
+# The line ends, so only the first 200 records' own defaults are too deep.
+{
+  seq 0 1199 | awk -v members="$(members 30 | tr '\n' ' ')" '{
+    print "record R" $1 " { " members " next: R" $1 + 1 " = {}; }"
+  }'
+  echo 'record R1200 {}'
+  interfaces
+} > draft
+expect_too_deep 20200 'a line of 1,200 records'
+
+{
+  echo 'record R {'
+  seq 700 | sed 's/.*/m&: null = null;/'
+  echo 'next: R = {}; } interface I {'
+  seq 1000 | sed 's/.*/f&(o: R = {});/'
+  echo '}'
+} > draft
+expect_too_deep 1001 'a draft of 30 KB'
