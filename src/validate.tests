@@ -97,3 +97,66 @@ test "a default is too deep exactly when its conversion would be" {
   expect unusable.size == 2
   expect reported(text) == unusable.map(field => field.offset)
 }
+
+// A member that leads to one of the records D0 to D3, or to D4, which begins a line that ends.
+type Exit { link: Link, to: HubOrLine }
+type HubOrLine = Int where 0 <= it <= 4
+type Exits = List<Exit> where it.size <= 2
+
+// The model of how many levels `{}` takes for D0 to D4. It leaves out members that lead nowhere,
+// which are too shallow to matter. A record with no end gains a level in every round.
+fn levels_of(hubs: [Exits; 4], line_levels: Int) -> [Int; 5] {
+  var levels = [1, 1, 1, 1, line_levels]
+  for _ in 0..1000 {
+    for hub, exits in hubs {
+      for Exit { link, to } in exits {
+        if link.levels > 0 { levels[hub] = max(levels[hub], link.levels + levels[to]) }
+      }
+    }
+  }
+
+  levels
+}
+
+// How much longer the line is than the limit allows.
+type Excess = Int where -12 <= it <= 12
+
+test "a default that goes too deep is reported, and one that fits isn't, whatever uses it" (
+  hubs: [Exits; 4],
+  excess: Excess,
+  is_reversed: Bool,
+) {
+  length = 999 + excess
+  levels = levels_of(hubs, length + 1)
+
+  // Each definition is paired with the names of its defaults that are too deep.
+  var parts = List<(Text, List<Text>)>()
+  for hub, exits in hubs {
+    var members = "", too_deep = List<Text>()
+    for index, Exit { link, to } in exits {
+      members.add(link.member(2 * hub + index, to))
+      if link.levels > 0 and link.levels - 1 + levels[to] > 1000 {
+        too_deep.push("m{2 * hub + index}")
+      }
+    }
+
+    parts.push(("record D{hub} \{ {members} }", too_deep))
+  }
+
+  for at in 0..length {
+    record = "record D{4 + at} \{ n{at}: D{5 + at} = \{}; }"
+    parts.push((record, if length - at > 1000 { ["n{at}"] } else { [] }))
+  }
+
+  parts.push(("record D{4 + length} \{}", []))
+  for at in 0..5 {
+    user = "interface I{at} \{ f(a{at}: D{at} = \{}); }"
+    parts.push((user, if levels[at] > 1000 { ["a{at}"] } else { [] }))
+  }
+
+  if is_reversed { parts.reverse() }
+  draft = parse.read_draft(parts.map(part => part.0).join("\n"))
+  fault = "contains itself, or nests too deeply, once its own defaults are filled in"
+  expect default_problems(draft, conversion.for_draft(draft)).map(problem => problem.message)
+    == parts.flat_map(part => part.1).map(name => "the default for {name} {fault}")
+}

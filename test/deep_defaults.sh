@@ -2,9 +2,11 @@
 # Each command of $PROGRAM has two seconds to reject a large draft whose defaults go too deep.
 set -eu
 
+commands='check steps run'
+
 # Expects this many defaults in the file `draft` to be reported as too deep, and nothing else.
 expect_too_deep() {
-  for command in check steps run; do
+  for command in $commands; do
     code=0
     timeout 2 "$PROGRAM" "$command" draft < /dev/null > out 2> err || code=$?
     test "$code" = 1 || { echo "$command, $2: expected exit code 1, but got $code"; exit 1; }
@@ -57,3 +59,34 @@ expect_too_deep 20200 'a line of 1,200 records'
   echo '}'
 } > draft
 expect_too_deep 1001 'a draft of 30 KB'
+
+# The same holds however the defaults get too deep. Each record leads to the next by a member of one
+# form, which adds some levels. They make a loop or a line, and are written in either order. The
+# 10,000 parameters begin at each of the first 200 records.
+commands=check
+for form in '1 R@ = {}' '2 R@ | null = {}' '2 list<R@> = [{}, {}]' '1 Child@ = {}'; do
+  levels=${form%% *}
+  for shape in 'loop 1' 'loop 3' 'loop 1500' 'line 1300' 'line 5000'; do
+    size=${shape#* }
+    for order in cat tac; do
+      awk -v form="${form#* }" -v shape="${shape% *}" -v size="$size" \
+        -v members="$(members 10 | tr '\n' ' ')" 'BEGIN {
+        for (at = 0; at < size; at++) {
+          link = form
+          sub("@", shape == "loop" ? (at + 1) % size : at + 1, link)
+          print "record R" at " { " members " next: " link "; } record Child" at " : R" at " {}"
+        }
+        print "record R" size " {} record Child" size " {}"
+        for (at = 0; at < 10000; at++) print "interface T" at " { f(o: R" at % 200 % size " = {}); }"
+      }' | $order > draft
+
+      # The defaults in a line's last 1,000 levels fit.
+      case $shape in
+        loop*) fitting=0 ;;
+        line*) fitting=$((1000 / levels)) ;;
+      esac
+
+      expect_too_deep $((10000 + size - fitting)) "$form, $shape, $order"
+    done
+  done
+done
