@@ -1,52 +1,78 @@
-// Finds how deep a conversion would go, without making it. Filling in defaults can double a value's
-// size at each level, so this measures each member's default just once.
+// Finds whether a conversion would go too deep, without making it. Filling in defaults can double a
+// value's size at each level, or have no end. So each member's default is measured just once, and
+// past the limit if need be, which makes the answer hold wherever it's used.
 import ./conversion { Conversions }
 import ./convert
 import ./value { Value }
 
-// The levels that a member's default takes, by the names of its record and the member.
+// The levels that a member's default takes, by the names of its record and the member. A number
+// above the limit only means that it's too many.
 pub type Measured = Map<(Text, Text), Size>
 
-// Returns how many levels it takes to convert the value, and fails with TooDeep if that's more than
-// are left after `depth`. A part that doesn't fit its type is taken to have no parts of its own.
-// So is null in a record's place, since a default that has it is rejected as changed.
-pub fn measure(
+const endless = convert.depth_limit + 1
+
+// A value to convert. If it's a member's default, `default_for` has that member's name.
+type Part { type: Str, value: read Value, default_for: Str? = none }
+
+// A part that's being measured. `below` is the most levels that any of its own has taken so far.
+type Visit { part: Part, waiting: List<Part>, below: Size = 0 }
+
+// A line of defaults may be far longer than the limit, so this keeps its own stack.
+pub fn is_too_deep(
   conversions: Conversions,
   edit measured: Measured,
   type: Str,
   value: Value,
-  depth: Size = 0,
-) -> Size {
-  if depth >= convert.depth_limit { fail TooDeep {} }
+) -> Bool {
+  var outer = List<Visit>(), current = visit(conversions, Part { type, value })
+  loop {
+    if current.below < convert.depth_limit and current.waiting.pop() is some(part) {
+      if part.default_for is some(member) {
+        key: (Text, Text) = (current.part.type, member)
+        if measured.get(key) is some(levels) {
+          current.below = max(current.below, levels)
+          continue
+        }
 
-  var below: Size = 0
-  for step in conversions.steps.get(type) else panic("every type in the draft has its steps") {
-    match (step, value) {
-      (:convert_items(item_type), :list(items)) => for item in items {
-        below = max(below, measure(conversions, edit measured, item_type, item, depth + 1))
+        // Whatever meets this default again before it's finished is on a loop with it.
+        measured[key] = endless
       }
-      (:convert_members(bindings), :record(members)) => for binding in bindings {
-        given = members.get(binding.name) else :undefined
-        if given is not :undefined {
-          below = max(below, measure(conversions, edit measured, binding.type, given, depth + 1))
+
+      outer.push(replace(edit current, visit(conversions, part)))
+    } else {
+      levels = current.below + 1
+      default_for = current.part.default_for
+      current = outer.pop() else return levels > convert.depth_limit
+      current.below = max(current.below, levels)
+      if default_for is some(member) { measured[(current.part.type, member)] = levels }
+    }
+  }
+}
+
+// Finds the parts that are converted one level down. A value that doesn't fit its type is taken to
+// have none. So is null in a record's place, since a default that has it is rejected as changed.
+fn visit(conversions: Conversions, take part: Part) -> Visit {
+  var waiting = List<Part>()
+  for step in conversions.steps.get(part.type) else panic("every type in the draft has its steps") {
+    match (step, part.value) {
+      (:convert_items(type), :list(items)) => for value in reverse items {
+        waiting.push(Part { type, value })
+      }
+      (:convert_members(bindings), :record(members)) => for binding in reverse bindings {
+        if members.get(binding.name) is some(given) and given is not :undefined {
+          waiting.push(Part { type: binding.type, value: given })
         } else if binding.presence is :defaulted(default) {
-          key: (Text, Text) = (type, binding.name)
-          levels = measured.get(key)
-            else measure(conversions, edit measured, binding.type, default, depth + 1)
-          measured[key] = levels
-          below = max(below, levels)
+          waiting.push(Part { type: binding.type, value: default, default_for: binding.name })
         }
       }
       (:convert_by_kind(routes), _) => {
-        kind = value.kind(conversions.interfaces)
+        kind = part.value.kind(conversions.interfaces)
         route = routes.first_where(route => kind.is_one_of(route.kinds)) else continue
-        below = measure(conversions, edit measured, route.type, value, depth + 1)
+        waiting.push(Part { type: route.type, value: part.value })
       }
       else => {}
     }
   }
 
-  // A default may have been measured at a lesser depth.
-  if depth + below >= convert.depth_limit { fail TooDeep {} }
-  below + 1
+  Visit { part, waiting }
 }

@@ -135,7 +135,7 @@ fn fault_in_default(
 ) -> Text? {
   type = field.type.spelling()
   converted = {
-    _ = depth.measure(conversions, edit measured, type, default)
+    if depth.is_too_deep(conversions, edit measured, type, default) { fail TooDeep {} }
     convert.convert(unfilled, type, default)
   } catch failure {
     return match failure {
