@@ -405,6 +405,14 @@ test "an interface clashes with its ancestor, and the report names the descendan
   ]
 }
 
+test "of several descendants that clash, the report names the first that's written" {
+  (first, second) = each(("Div", "Text"), ("Text", "Div"))
+  union = "show(a: {first} | {second});"
+  overloads = each(union + "show(a: Node);", "show(a: Node);" + union)
+  expect complaints(nodes + "interface View \{ {overloads} }").last()
+    == "overloads 1 and 2 both apply if argument 1 is an instance of {first}"
+}
+
 test "a union can't have an interface and its ancestor, but may have two that share one" {
   expect complaints(nodes + `interface View { show(a: Div | Text); }`) == []
   expect complaints(nodes + `interface View { show(a: list<Node | string | Div>); }`)
