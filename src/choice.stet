@@ -18,7 +18,7 @@ pub spec fn are_apart(options: [List<Kind>]) -> Bool {
   }
 }
 
-spec fn is_apart_from(kind: Kind, kinds: [Kind]) -> Bool {
+pub spec fn is_apart_from(kind: Kind, kinds: [Kind]) -> Bool {
   every given: Kind { not (fits(given, kind) and is_among(given, kinds)) }
 }
 
@@ -53,78 +53,150 @@ pub fn find_overlap(options: [List<Kind>]) -> Overlap? {
 pub fn all_overlaps(options: [List<Kind>]) -> List<Overlap> {
   claim result.is_empty() == are_apart(options)
 
-  var overlaps = List<Overlap>(), takers = Takers()
+  lineup = Lineup(options)
+  var overlaps = List<Overlap>(), takers = Takers(lineup)
   for second, kinds in options {
     invariant overlaps.is_empty() == are_apart(options[..second])
-    invariant every taken in takers.all {
-      taken.option < second and options[taken.option].has(taken.kind)
+    invariant identical(takers.lineup, lineup)
+    invariant every option: Size { takers.added.has(option) == (option < second) }
+
+    for at in 0..kinds.size {
+      invariant overlaps.is_empty()
+        == (are_apart(options[..second]) and every done in kinds[..at] {
+          every first in 0..second { is_apart_from(done, options[first]) }
+        })
+
+      if takers.overlap_with(second, at) is some(overlap) { overlaps.push(overlap) }
     }
 
-    invariant every done in 0..second {
-      every kind in options[done] { takers.all.has(Taken { kind, option: done }) }
-    }
-
-    overlaps.append(kinds.filter_map(kind => takers.overlap_with(kind, second)))
-    for kind in kinds { takers.add(kind, second) }
+    takers.add(second)
   }
 
   overlaps
 }
 
-// One of the kinds that an option takes.
-pub data Taken { kind: Kind, option: Size }
-
-// The kinds that the options so far take. A kind without descendants overlaps only itself and its
-// ancestors, so it needn't be compared with them all. `firsts` has the first for each key.
-pub type Takers {
-  pub readonly all: List<Taken> = [],
-  with_descendants: List<Taken> = [],
-  firsts: Map<Int, Taken> = Map(),
-}
-  claim every taken in @with_descendants { @all.has(taken) }
-  claim every number, taken in @firsts { @all.has(taken) and key(taken.kind) == number }
-  claim every taken in @all {
-    @firsts.has(key(taken.kind))
-      and (not has_descendants(taken.kind) or @with_descendants.has(taken))
+// Options that are ready to be searched for overlaps many times. There's a slot for each different
+// kind that they name, in the order of `keys`, which has an interface just before its descendants.
+// So two kinds overlap exactly when their spans share a slot.
+pub type Lineup { pub readonly options: List<List<Kind>>, keys: List<Int>, spans: List<List<Span>> }
+  claim @spans.size == @options.size
+  claim every option, kinds in @options {
+    @spans[option].size == kinds.size
+      and every at, kind in kinds { is_span_of(@spans[option][at], kind, @keys) }
   }
 
-pub fn Takers.new() -> Takers { Takers {} }
+// The slots whose kinds fit one kind, from `start` and before `end`.
+type Span { start: Size, end: Size }
 
-pub fn Takers.add(edit self, kind: Kind, option: Size) {
-  claim @all == old @all + [Taken { kind, option }]
-
-  @all.push(Taken { kind, option })
-  if has_descendants(kind) { @with_descendants.push(Taken { kind, option }) }
-  if not @firsts.has(key(kind)) { @firsts[key(kind)] = Taken { kind, option } }
+// Whether the kind with the key `other` fits this one.
+spec fn covers(kind: Kind, other: Int) -> Bool {
+  if kind is :object(place) {
+    0 <= other - place.number <= place.descendants
+  } else {
+    other == key(kind)
+  }
 }
 
-// Finds the first option so far that overlaps a kind of the option `second`.
-pub fn Takers.overlap_with(self, kind: Kind, second: Size) -> Overlap? {
+spec fn is_span_of(span: Span, kind: Kind, keys: [Int]) -> Bool {
+  span.start < span.end <= keys.size
+    and keys[span.start] == key(kind)
+    and every slot, other in keys { (span.start <= slot < span.end) == covers(kind, other) }
+}
+
+pub fn Lineup.new(take options: List<List<Kind>>) -> Lineup {
+  claim identical(result.options, options)
+
+  var keys = options.flat_map(kinds => kinds.map(key))
+  keys.sort()
+  keys.dedup()
+  spans = options.map(kinds => kinds.map(kind => span_of(kind, keys)))
+  Lineup { options, keys, spans }
+}
+
+fn span_of(kind: Kind, keys: [Int]) -> Span {
+  proved require keys.is_sorted() and keys.has(key(kind))
+  claim is_span_of(result, kind, keys)
+
+  descendants = if kind is :object(place) { place.descendants } else { 0 }
+  Span {
+    start: keys.partition_point(other => other < key(kind)),
+    end: keys.partition_point(other => other <= key(kind) + descendants),
+  }
+}
+
+// The options that have been added so far. `firsts` has the lowest that takes each slot's kind, or
+// else the number of options.
+pub type Takers {
+  pub readonly lineup: read Lineup,
+  pub readonly added: ProofOnly<List<Size>> = proof_only([]),
+  firsts: List<Size>,
+}
+  claim @firsts.size == @lineup.keys.size
+  claim every option in @added {
+    option < @lineup.options.size and every kind in @lineup.options[option] {
+      every slot, other in @lineup.keys {
+        if covers(kind, other) { @firsts[slot] <= option }
+      }
+    }
+  }
+
+  claim every slot, first in @firsts {
+    first == @lineup.options.size
+      or (@added.has(first)
+        and any kind in @lineup.options[first] { covers(kind, @lineup.keys[slot]) })
+  }
+
+pub fn Takers.new(lineup: Lineup) -> Takers {
+  claim identical(result.lineup, lineup) and result.added.is_empty()
+
+  Takers { lineup, firsts: List.filled(lineup.keys.size, lineup.options.size) }
+}
+
+pub fn Takers.add(edit self, option: Size) {
+  claim identical(@lineup, old @lineup) and @added == old @added + [option]
+
+  @added = proof_only(@added + [option])
+  spans = @lineup.spans[option]
+  for at, span in spans {
+    invariant @firsts.size == (old @firsts).size
+    invariant every slot, first in @firsts {
+      before = (old @firsts)[slot]
+      first
+        == if (any done in spans[..at] { done.start <= slot < done.end }) {
+          min(before, option)
+        } else {
+          before
+        }
+    }
+
+    for edit first in @firsts[span.start..span.end] { first = min(first, option) }
+  }
+}
+
+// Finds the first option so far that overlaps one kind of the option `second`, given by its index.
+pub fn Takers.overlap_with(self, second: Size, at: Size) -> Overlap? {
+  require second < @lineup.options.size and at < @lineup.options[second].size
   claim if result is none {
-    every taken in @all {
-      every given: Kind { not (fits(given, kind) and fits(given, taken.kind)) }
+    every first in @added {
+      is_apart_from(@lineup.options[second][at], @lineup.options[first])
     }
   }
 
   claim if result is some(overlap) {
-    overlap.second == second and fits(overlap.kind, kind) and any taken in @all {
-      taken.option == overlap.first and fits(overlap.kind, taken.kind)
-    }
+    @added.has(overlap.first)
+      and overlap.second == second
+      and is_among(overlap.kind, @lineup.options[overlap.first])
+      and fits(overlap.kind, @lineup.options[second][at])
   }
 
-  rival = try @first_rival(kind)
-  Overlap { first: rival.option, second, kind: kind.narrower(rival.kind) }
+  span = @lineup.spans[second][at]
+  first = try @firsts[span.start..span.end].min()
+  if first == @lineup.options.size { return none }
+
+  kind = @lineup.options[second][at]
+  rival = try @lineup.options[first].first_where(taken => kind.overlaps(taken))
+  Overlap { first, second, kind: kind.narrower(rival) }
 }
-
-fn Takers.first_rival(self, kind: Kind) -> read Taken? {
-  if has_descendants(kind) { return @all.first_where(taken => kind.overlaps(taken.kind)) }
-
-  above: read Taken? = @with_descendants.first_where(taken => kind.overlaps(taken.kind))
-  same = @firsts.get(key(kind)) else return above
-  if above is some(ancestor) and ancestor.option < same.option { ancestor } else { same }
-}
-
-fn has_descendants(kind: Kind) -> Bool { kind is :object(place) and place.descendants > 0 }
 
 fn key(kind: Kind) -> Int {
   match kind {

@@ -1,5 +1,5 @@
 // Finds the overloads that are at fault when an argument count's candidates can't be told apart.
-import ./choice { Overlap, Takers }
+import ./choice { Lineup, Overlap, Takers }
 import ./dispatch { Shape, expects, is_ambiguous, is_candidate }
 import ./value { Kind, is_among }
 
@@ -93,10 +93,10 @@ spec fn is_blamed(groups: [Group], overload: Size) -> Bool {
 }
 
 // `columns` has the kinds that each overload expects at each position, in a call of this count.
-type Table { shapes: [Shape], count: Size, columns: List<List<List<Kind>>> }
+type Table { shapes: [Shape], count: Size, columns: List<Lineup> }
   claim @columns.size == @count
   claim every position, column in @columns {
-    column.size == @shapes.size and every overload, kinds in column {
+    column.options.size == @shapes.size and every overload, kinds in column.options {
       every kind: Kind {
         is_among(kind, kinds) == expects(@shapes[overload], @count, position, kind)
       }
@@ -106,7 +106,10 @@ type Table { shapes: [Shape], count: Size, columns: List<List<List<Kind>>> }
 fn Table.new(shapes: [Shape], count: Size) -> Table {
   claim identical(result.shapes, shapes) and result.count == count
 
-  columns = List.filled_by(count, position => shapes.map(shape => shape.kinds_at(count, position)))
+  columns = List.filled_by(count, position => {
+    Lineup(shapes.map(shape => shape.kinds_at(count, position)))
+  })
+
   Table { shapes, count, columns }
 }
 
@@ -232,9 +235,9 @@ fn Table.pair_ending_at(self, second: Size) -> Group? {
 
 // This is asked of every pair, so it builds nothing.
 fn Table.always_overlap(self, first: Size, second: Size) -> Bool {
-  @columns.all(
-    column => column[second].any(kind => column[first].any(taken => kind.overlaps(taken)))
-  )
+  @columns.all(column => column.options[second].any(kind => {
+    column.options[first].any(taken => kind.overlaps(taken))
+  }))
 }
 
 // If the pool clashes, returns a group within it that needs every one of its overloads to clash.
@@ -293,24 +296,21 @@ fn Table.overlap_at(self, position: Size, members: [Size]) -> Overlap? {
       and both_expect(@shapes, @count, position, overlap.first, overlap.second, overlap.kind)
   }
 
-  var takers = Takers()
   column = @columns[position]
+  var takers = Takers(column)
   for at, second in members {
-    invariant every taken in takers.all {
-      members[..at].has(taken.option) and column[taken.option].has(taken.kind)
-    }
-
-    invariant every done in members[..at] {
-      every kind in column[done] { takers.all.has(choice.Taken { kind, option: done }) }
-    }
-
+    invariant identical(takers.lineup, column) and takers.added == members[..at]
     invariant are_apart_at(@shapes, @count, position, members[..at])
 
-    for kind in column[second] {
-      if takers.overlap_with(kind, second) is some(overlap) { return overlap }
+    for index in 0..column.options[second].size {
+      invariant every done in column.options[second][..index] {
+        every first in members[..at] { choice.is_apart_from(done, column.options[first]) }
+      }
+
+      if takers.overlap_with(second, index) is some(overlap) { return overlap }
     }
 
-    for kind in column[second] { takers.add(kind, second) }
+    takers.add(second)
   }
 
   none
