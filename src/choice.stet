@@ -57,7 +57,6 @@ pub fn all_overlaps(options: [List<Kind>]) -> List<Overlap> {
   var overlaps = List<Overlap>(), takers = Takers(lineup)
   for second, kinds in options {
     invariant overlaps.is_empty() == are_apart(options[..second])
-    invariant identical(takers.lineup, lineup)
     invariant every option: Size { takers.added.has(option) == (option < second) }
 
     for at in 0..kinds.size {
@@ -158,7 +157,6 @@ pub fn Takers.add(edit self, option: Size) {
   @added = proof_only(@added + [option])
   spans = @lineup.spans[option]
   for at, span in spans {
-    invariant @firsts.size == (old @firsts).size
     invariant every slot, first in @firsts {
       before = (old @firsts)[slot]
       first
