@@ -161,13 +161,16 @@ Only tested:
 - What the steps for booleans, numbers, strings and enums do, and so which values convert to those,
   and to what.
 - The checks on names, parents and defaults, that every union is checked, the limits on depth, and
-  the exit codes. Which defaults are accepted is compared with converting each in full. That
-  a default with `null` in a record's place is rejected is tested by examples.
+  the exit codes. Which defaults are accepted is compared with converting each in full, and which
+  are too deep with a model. That a default with `null` in a record's place is rejected is tested by
+  examples.
 - That the printed steps are the ones that run, and that `run` shows what they did. A test follows
   the printed English on generated drafts and calls, and compares its step numbers and values with
   those from `run`. It reads and spells numbers by the printed rules, and finds ancestors by the
   printed parents.
-- Size: a list of a million items takes about a second. So do 10,000 overloads of one operation. If
-  they take many argument counts, or thousands of them clash, that can grow to ten seconds or more,
-  and to nearly a minute if the interfaces that clash have children. 2,000 interfaces under one
-  root, with ten overloads each, take a tenth of a second.
+- Size: a list of a million items takes about a second. So do 10,000 overloads of one operation,
+  even if thousands of them clash, and whether or not their interfaces have children. Each further
+  argument count that they take can add as much again, so clashes at ten counts take nine seconds.
+  2,000 interfaces under one root, with ten overloads each, take a tenth of a second. If every
+  overload has a default that's endless or nests too deeply, they're rejected in 0.3 seconds with
+  records of 30 members, and in half a second with 250.
