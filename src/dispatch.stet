@@ -2,6 +2,7 @@
 // apart. Overloads and positions are counted from 0 here, and from 1 in what's printed.
 import ./choice { Check }
 import ./hierarchy { Hierarchy }
+import ./overlaps
 import ./value { Kind, Value, is_among }
 
 // All that choosing needs to know about an overload: the kinds of each parameter's type, and how
@@ -174,7 +175,7 @@ pub fn decide(shapes: [Shape], count: Size) -> Decision {
 
   for position in 0..count {
     options = shapes.map(shape => shape.kinds_at(count, position))
-    if choice.find_overlap(options) is none {
+    if overlaps.find_overlap(options) is none {
       return :by_argument(position, choice.checks_for(options))
     }
   }

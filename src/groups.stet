@@ -1,6 +1,6 @@
 // Finds the overloads that are at fault when an argument count's candidates can't be told apart.
-import ./choice { Lineup, Overlap, Takers }
 import ./dispatch { Shape, expects, is_ambiguous, is_candidate }
+import ./overlaps { Lineup, Overlap, Takers, is_apart_from }
 import ./value { Kind, is_among }
 
 // Overloads that clash among themselves, in ascending order, with a reason for each position.
@@ -285,7 +285,7 @@ fn Table.overlaps_among(self, members: [Size]) -> List<Overlap>? {
   overlaps
 }
 
-// Unlike `choice.find_overlap`, this doesn't try every pair, since it's repeated for each group.
+// Unlike `overlaps.find_overlap`, this doesn't try every pair, since it's repeated for each group.
 fn Table.overlap_at(self, position: Size, members: [Size]) -> Overlap? {
   require position < @count
   proved require are_candidates(@shapes, @count, members) and is_ascending(members)
@@ -304,7 +304,7 @@ fn Table.overlap_at(self, position: Size, members: [Size]) -> Overlap? {
 
     for index in 0..column.options[second].size {
       invariant every done in column.options[second][..index] {
-        every first in members[..at] { choice.is_apart_from(done, column.options[first]) }
+        every first in members[..at] { is_apart_from(done, column.options[first]) }
       }
 
       if takers.overlap_with(second, index) is some(overlap) { return overlap }

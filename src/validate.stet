@@ -1,10 +1,10 @@
 // What can be wrong with the parents, types and defaults in a draft that parses.
-import ./choice
 import ./conversion { Conversions }
 import ./convert
 import ./depth { Measured }
 import ./draft { Draft, Field, Parent, Problem, Type }
 import ./hierarchy { Hierarchy, Place }
+import ./overlaps
 import ./value { Value }
 
 pub fn name_problems(draft: Draft) -> List<Problem> {
@@ -105,7 +105,7 @@ pub fn union_problems(draft: Draft) -> List<Problem> {
 
 fn union_faults(members: [Type], draft: Draft, interfaces: Hierarchy) -> List<Text> {
   options = members.map(member => draft.kinds_of(member, interfaces))
-  choice.all_overlaps(options).map(overlap => {
+  overlaps.all_overlaps(options).map(overlap => {
     pair = "{members[overlap.first].spelling()} from {members[overlap.second].spelling()}"
     "a union can't tell {pair} when the value is {overlap.kind.phrase()}"
   })
