@@ -1,6 +1,6 @@
 // Finds the overloads that are at fault when an argument count's candidates can't be told apart.
 import ./dispatch { Shape, expects, is_ambiguous, is_candidate }
-import ./overlaps { Lineup, Overlap, Takers, is_apart_from }
+import ./overlaps { Lineup, Overlap, Search, is_ascending }
 import ./value { Kind, is_among }
 
 // Overloads that clash among themselves, in ascending order, with a reason for each position.
@@ -52,12 +52,6 @@ spec fn has_no_clash(shapes: [Shape], count: Int, pool: [Size]) -> Bool {
     if is_clash(shapes, count, members) {
       any overload in members { not pool.has(overload) }
     }
-  }
-}
-
-spec fn is_ascending(members: [Size]) -> Bool {
-  every later in 0..members.size {
-    every earlier in 0..later { members[earlier] < members[later] }
   }
 }
 
@@ -285,7 +279,6 @@ fn Table.overlaps_among(self, members: [Size]) -> List<Overlap>? {
   overlaps
 }
 
-// Unlike `overlaps.find_overlap`, this doesn't try every pair, since it's repeated for each group.
 fn Table.overlap_at(self, position: Size, members: [Size]) -> Overlap? {
   require position < @count
   proved require are_candidates(@shapes, @count, members) and is_ascending(members)
@@ -296,22 +289,6 @@ fn Table.overlap_at(self, position: Size, members: [Size]) -> Overlap? {
       and both_expect(@shapes, @count, position, overlap.first, overlap.second, overlap.kind)
   }
 
-  column = @columns[position]
-  var takers = Takers(column)
-  for at, second in members {
-    invariant identical(takers.lineup, column) and takers.added == members[..at]
-    invariant are_apart_at(@shapes, @count, position, members[..at])
-
-    for index in 0..column.options[second].size {
-      invariant every done in column.options[second][..index] {
-        every first in members[..at] { is_apart_from(done, column.options[first]) }
-      }
-
-      if takers.overlap_with(second, index) is some(overlap) { return overlap }
-    }
-
-    takers.add(second)
-  }
-
-  none
+  var search = Search(@columns[position], members)
+  search.next()
 }

@@ -16,7 +16,28 @@ pub spec fn are_apart(options: [List<Kind>]) -> Bool {
   }
 }
 
-pub spec fn is_apart_from(kind: Kind, kinds: [Kind]) -> Bool {
+pub spec fn is_ascending(members: [Size]) -> Bool {
+  every later in 0..members.size {
+    every earlier in 0..later { members[earlier] < members[later] }
+  }
+}
+
+// No value fits both the member at this index and an earlier one.
+spec fn is_clear(options: [List<Kind>], members: [Size], at: Int) -> Bool {
+  0 <= at < members.size and every earlier in 0..at {
+    every kind: Kind {
+      not (is_among(kind, options[members[earlier]]) and is_among(kind, options[members[at]]))
+    }
+  }
+}
+
+spec fn is_true(overlap: Overlap, options: [List<Kind>]) -> Bool {
+  overlap.first < overlap.second < options.size
+    and is_among(overlap.kind, options[overlap.first])
+    and is_among(overlap.kind, options[overlap.second])
+}
+
+spec fn is_apart_from(kind: Kind, kinds: [Kind]) -> Bool {
   every given: Kind { not (fits(given, kind) and is_among(given, kinds)) }
 }
 
@@ -47,29 +68,22 @@ pub fn find_overlap(options: [List<Kind>]) -> Overlap? {
   none
 }
 
-// Pairs each kind of each option with the first earlier option that it overlaps, if any.
+// Pairs each option with the first earlier one that it overlaps, if any.
 pub fn all_overlaps(options: [List<Kind>]) -> List<Overlap> {
   claim result.is_empty() == are_apart(options)
+  claim every overlap in result { is_true(overlap, options) }
 
   lineup = Lineup(options)
-  var overlaps = List<Overlap>(), takers = Takers(lineup)
-  for second, kinds in options {
-    invariant overlaps.is_empty() == are_apart(options[..second])
-    invariant every option: Size { takers.added.has(option) == (option < second) }
+  everyone: List<Size> = List.filled_by(options.size, option => option)
+  var found = List<Overlap>(), search = Search(lineup, everyone)
+  while search.next() is some(overlap) {
+    invariant identical(search.lineup, lineup) and search.members == everyone
+    invariant if found.is_empty() { search.current == 0 }
 
-    for at in 0..kinds.size {
-      invariant overlaps.is_empty()
-        == (are_apart(options[..second]) and every done in kinds[..at] {
-          every first in 0..second { is_apart_from(done, options[first]) }
-        })
-
-      if takers.overlap_with(second, at) is some(overlap) { overlaps.push(overlap) }
-    }
-
-    takers.add(second)
+    found.push(overlap)
   }
 
-  overlaps
+  found
 }
 
 // Options that are ready to be searched for overlaps many times. There's a slot for each different
@@ -121,16 +135,19 @@ fn span_of(kind: Kind, keys: [Int]) -> Span {
   }
 }
 
-// The options that have been added so far. `firsts` has the lowest that takes each slot's kind, or
-// else the number of options.
-pub type Takers {
+// A search among some of a lineup's options, its `members`, which goes only as far as it's asked.
+// `current` is the index of the member that it has reached. Of those before that, `firsts` has the
+// lowest that takes each slot's kind, or else the number of options.
+pub type Search {
   pub readonly lineup: read Lineup,
-  pub readonly added: ProofOnly<List<Size>> = proof_only([]),
+  pub readonly members: [Size],
+  pub readonly current: Size = 0,
   firsts: List<Size>,
 }
-  claim @firsts.size == @lineup.keys.size
-  claim every option in @added {
-    option < @lineup.options.size and every kind in @lineup.options[option] {
+  claim is_ascending(@members) and every option in @members { option < @lineup.options.size }
+  claim @current <= @members.size and @firsts.size == @lineup.keys.size
+  claim every option in @members[..@current] {
+    every kind in @lineup.options[option] {
       every slot, other in @lineup.keys {
         if covers(kind, other) { @firsts[slot] <= option }
       }
@@ -139,20 +156,77 @@ pub type Takers {
 
   claim every slot, first in @firsts {
     first == @lineup.options.size
-      or (@added.has(first)
+      or (@members[..@current].has(first)
         and any kind in @lineup.options[first] { covers(kind, @lineup.keys[slot]) })
   }
 
-pub fn Takers.new(lineup: Lineup) -> Takers {
-  claim identical(result.lineup, lineup) and result.added.is_empty()
+pub fn Search.new(lineup: Lineup, members: [Size]) -> Search {
+  proved require is_ascending(members) and every option in members { option < lineup.options.size }
+  claim identical(result.lineup, lineup) and result.members == members and result.current == 0
 
-  Takers { lineup, firsts: List.filled(lineup.keys.size, lineup.options.size) }
+  Search { lineup, members, firsts: List.filled(lineup.keys.size, lineup.options.size) }
 }
 
-pub fn Takers.add(edit self, option: Size) {
-  claim identical(@lineup, old @lineup) and @added == old @added + [option]
+// Finds the next member that overlaps an earlier one.
+pub fn Search.next(edit self) -> Overlap? {
+  claim identical(@lineup, old @lineup) and @members == old @members
+  claim if result is none {
+    every at in old @current + 1..@members.size { is_clear(@lineup.options, @members, at) }
+  }
 
-  @added = proof_only(@added + [option])
+  claim if result is some(overlap) {
+    is_true(overlap, @lineup.options)
+      and @members.has(overlap.first)
+      and @members.has(overlap.second)
+  }
+
+  while @current + 1 < @members.size {
+    invariant identical(@lineup, old @lineup) and @members == old @members
+    invariant every at in old @current + 1..@current + 1 { is_clear(@lineup.options, @members, at) }
+
+    @advance()
+    if @look_back() is some(overlap) { return overlap }
+  }
+
+  none
+}
+
+// Compares the current member with those before it. Of its kinds, the first that overlaps any is
+// paired with the first member that it overlaps.
+fn Search.look_back(self) -> Overlap? {
+  proved require @current < @members.size
+  claim if result is none { is_clear(@lineup.options, @members, @current) }
+  claim if result is some(overlap) {
+    is_true(overlap, @lineup.options)
+      and @members.has(overlap.first)
+      and @members.has(overlap.second)
+  }
+
+  second = @members[@current]
+  for at, span in @lineup.spans[second] {
+    invariant every earlier in @lineup.options[second][..at] {
+      every first in @members[..@current] { is_apart_from(earlier, @lineup.options[first]) }
+    }
+
+    first = @firsts[span.start..span.end].min() else continue
+    if first == @lineup.options.size { continue }
+
+    kind = @lineup.options[second][at]
+    rival = @lineup.options[first].first_where(taken => kind.overlaps(taken)) else continue
+    return Overlap { first, second, kind: kind.narrower(rival) }
+  }
+
+  none
+}
+
+fn Search.advance(edit self) {
+  proved require @current < @members.size
+  claim identical(@lineup, old @lineup)
+    and @members == old @members
+    and @current == old @current + 1
+
+  option = @members[@current]
+  @current += 1
   spans = @lineup.spans[option]
   for at, span in spans {
     invariant every slot, first in @firsts {
@@ -167,31 +241,6 @@ pub fn Takers.add(edit self, option: Size) {
 
     for edit first in @firsts[span.start..span.end] { first = min(first, option) }
   }
-}
-
-// Finds the first option so far that overlaps one kind of the option `second`, given by its index.
-pub fn Takers.overlap_with(self, second: Size, at: Size) -> Overlap? {
-  require second < @lineup.options.size and at < @lineup.options[second].size
-  claim if result is none {
-    every first in @added {
-      is_apart_from(@lineup.options[second][at], @lineup.options[first])
-    }
-  }
-
-  claim if result is some(overlap) {
-    @added.has(overlap.first)
-      and overlap.second == second
-      and is_among(overlap.kind, @lineup.options[overlap.first])
-      and fits(overlap.kind, @lineup.options[second][at])
-  }
-
-  span = @lineup.spans[second][at]
-  first = try @firsts[span.start..span.end].min()
-  if first == @lineup.options.size { return none }
-
-  kind = @lineup.options[second][at]
-  rival = try @lineup.options[first].first_where(taken => kind.overlaps(taken))
-  Overlap { first, second, kind: kind.narrower(rival) }
 }
 
 fn key(kind: Kind) -> Int {
