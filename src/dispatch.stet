@@ -175,7 +175,7 @@ pub fn decide(shapes: [Shape], count: Size) -> Decision {
 
   for position in 0..count {
     options = shapes.map(shape => shape.kinds_at(count, position))
-    if overlaps.find_overlap(options) is none {
+    if not overlaps.has_overlap(options) {
       return :by_argument(position, choice.checks_for(options))
     }
   }

@@ -1,6 +1,9 @@
 // Searches for options that take the same value, so that its kind can't choose between them. An
 // option is an overload at one argument position, or a member of a union, and is given as the kinds
 // that it takes as they are.
+//
+// There are two searches. `has_overlap` tries every pair, and builds nothing. A `Search` is much
+// quicker among thousands of options, but first needs them sorted into a `Lineup`.
 import ./value { Kind, fits, is_among }
 
 // Two options that both take a value of this kind, so that it can't tell them apart.
@@ -41,13 +44,12 @@ spec fn is_apart_from(kind: Kind, kinds: [Kind]) -> Bool {
   every given: Kind { not (fits(given, kind) and is_among(given, kinds)) }
 }
 
-pub fn find_overlap(options: [List<Kind>]) -> Overlap? {
-  claim (result is none) == are_apart(options)
-  claim if result is some(overlap) {
-    overlap.first < overlap.second < options.size
-      and is_among(overlap.kind, options[overlap.first])
-      and is_among(overlap.kind, options[overlap.second])
-  }
+// Choosing an overload asks this once of each position, where there are usually few options, or
+// else an early overlap. So a lineup wouldn't repay its cost: with one, `check` took 8% longer on
+// many small operations, and twice as long on one with 100 parameters, though it was six times as
+// quick on 10,000 overloads with no clash.
+pub fn has_overlap(options: [List<Kind>]) -> Bool {
+  claim result == not are_apart(options)
 
   for second, kinds in options {
     for index, kind in kinds {
@@ -58,14 +60,12 @@ pub fn find_overlap(options: [List<Kind>]) -> Overlap? {
       for first in 0..second {
         invariant every done in 0..first { is_apart_from(kind, options[done]) }
 
-        for taken in options[first] {
-          if kind.overlaps(taken) { return Overlap { first, second, kind: kind.narrower(taken) } }
-        }
+        if options[first].any(taken => kind.overlaps(taken)) { return true }
       }
     }
   }
 
-  none
+  false
 }
 
 // Pairs each option with the first earlier one that it overlaps, if any.
@@ -86,9 +86,9 @@ pub fn all_overlaps(options: [List<Kind>]) -> List<Overlap> {
   found
 }
 
-// Options that are ready to be searched for overlaps many times. There's a slot for each different
-// kind that they name, in the order of `keys`, which has an interface just before its descendants.
-// So two kinds overlap exactly when their spans share a slot.
+// Options that are ready to be searched for overlaps. `keys` has the key of each different kind
+// that they name, in ascending order, and a kind's rank is its index there. An interface comes just
+// before its descendants, so two kinds overlap exactly when their spans share a rank.
 pub type Lineup { pub readonly options: List<List<Kind>>, keys: List<Int>, spans: List<List<Span>> }
   claim @spans.size == @options.size
   claim every option, kinds in @options {
@@ -96,7 +96,7 @@ pub type Lineup { pub readonly options: List<List<Kind>>, keys: List<Int>, spans
       and every at, kind in kinds { is_span_of(@spans[option][at], kind, @keys) }
   }
 
-// The slots whose kinds fit one kind, from `start` and before `end`.
+// The ranks whose kinds fit one kind, from `start` and before `end`.
 type Span { start: Size, end: Size }
 
 // Whether the kind with the key `other` fits this one.
@@ -111,7 +111,7 @@ spec fn covers(kind: Kind, other: Int) -> Bool {
 spec fn is_span_of(span: Span, kind: Kind, keys: [Int]) -> Bool {
   span.start < span.end <= keys.size
     and keys[span.start] == key(kind)
-    and every slot, other in keys { (span.start <= slot < span.end) == covers(kind, other) }
+    and every rank, other in keys { (span.start <= rank < span.end) == covers(kind, other) }
 }
 
 pub fn Lineup.new(take options: List<List<Kind>>) -> Lineup {
@@ -136,8 +136,10 @@ fn span_of(kind: Kind, keys: [Int]) -> Span {
 }
 
 // A search among some of a lineup's options, its `members`, which goes only as far as it's asked.
-// `current` is the index of the member that it has reached. Of those before that, `firsts` has the
-// lowest that takes each slot's kind, or else the number of options.
+// It doesn't try every pair, since a clash report repeats it for each of maybe thousands of groups.
+//
+// `current` is the index of the member that it has reached. Of the members before that, `firsts`
+// has the lowest that takes each rank's kind, or else the number of options.
 pub type Search {
   pub readonly lineup: read Lineup,
   pub readonly members: [Size],
@@ -148,16 +150,16 @@ pub type Search {
   claim @current <= @members.size and @firsts.size == @lineup.keys.size
   claim every option in @members[..@current] {
     every kind in @lineup.options[option] {
-      every slot, other in @lineup.keys {
-        if covers(kind, other) { @firsts[slot] <= option }
+      every rank, other in @lineup.keys {
+        if covers(kind, other) { @firsts[rank] <= option }
       }
     }
   }
 
-  claim every slot, first in @firsts {
+  claim every rank, first in @firsts {
     first == @lineup.options.size
       or (@members[..@current].has(first)
-        and any kind in @lineup.options[first] { covers(kind, @lineup.keys[slot]) })
+        and any kind in @lineup.options[first] { covers(kind, @lineup.keys[rank]) })
   }
 
 pub fn Search.new(lineup: Lineup, members: [Size]) -> Search {
@@ -229,10 +231,10 @@ fn Search.advance(edit self) {
   @current += 1
   spans = @lineup.spans[option]
   for at, span in spans {
-    invariant every slot, first in @firsts {
-      before = (old @firsts)[slot]
+    invariant every rank, first in @firsts {
+      before = (old @firsts)[rank]
       first
-        == if (any done in spans[..at] { done.start <= slot < done.end }) {
+        == if (any done in spans[..at] { done.start <= rank < done.end }) {
           min(before, option)
         } else {
           before
@@ -243,6 +245,9 @@ fn Search.advance(edit self) {
   }
 }
 
+// An interface's key is its number in the hierarchy, which counts up from 0. The other kinds' keys
+// are negative so that they never fall among an interface's descendants. Their order doesn't
+// matter.
 fn key(kind: Kind) -> Int {
   match kind {
     :object(place) => place.number

@@ -1,18 +1,26 @@
 import ./families { instance }
 import ./hierarchy { Hierarchy }
 
+// Both searches have to agree with what's expected.
+fn expect_overlaps(options: [List<Kind>], expected: [Overlap]) {
+  expect all_overlaps(options) == expected
+  expect has_overlap(options) == not expected.is_empty()
+}
+
 test "options overlap only if two of them share a kind" {
-  expect find_overlap([]) is none
-  expect find_overlap([[:string, :string], [instance("A")], [instance("B"), :null]]) is none
-  expect find_overlap([[:list], [:string, :null], [:number, :null]])
-    == some(Overlap { first: 1, second: 2, kind: :null })
+  expect_overlaps([], [])
+  expect_overlaps([[:string, :string], [instance("A")], [instance("B"), :null]], [])
+  expect_overlaps(
+    [[:list], [:string, :null], [:number, :null]],
+    [Overlap { first: 1, second: 2, kind: :null }],
+  )
 }
 
 test "an interface overlaps its ancestor, at the descendant, and not its sibling" {
   (a, c, d) = (instance("A"), instance("C"), instance("D"))
-  expect find_overlap([[c], [d], [instance("B")]]) is none
-  expect find_overlap([[a], [c]]) == some(Overlap { first: 0, second: 1, kind: c })
-  expect find_overlap([[c], [a]]) == some(Overlap { first: 0, second: 1, kind: c })
+  expect_overlaps([[c], [d], [instance("B")]], [])
+  expect_overlaps([[a], [c]], [Overlap { first: 0, second: 1, kind: c }])
+  expect_overlaps([[c], [a]], [Overlap { first: 0, second: 1, kind: c }])
 }
 
 // Each option takes one of these kinds. The model compares every pair.
@@ -23,7 +31,7 @@ fn expect_first_overlaps(picked: [Kind]) {
     expected.push(Overlap { first, second, kind: kind.narrower(picked[first]) })
   }
 
-  expect all_overlaps(picked.map(kind => List.filled(1, kind))) == expected
+  expect_overlaps(picked.map(kind => List.filled(1, kind)), expected)
 }
 
 test "each option is paired with the first earlier one that it overlaps, among any five" {
