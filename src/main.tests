@@ -1,4 +1,5 @@
-// These tests run the real main on a simulated machine.
+// Tests of the command line, which run the real main on a simulated machine. The `pub` helpers let
+// the tests of other subjects do that too.
 import server/scenarios { CommandResult, run_command, start_command, write_file }
 
 const canvas_draft: [u8] = embed "../examples/canvas.draft"
@@ -6,9 +7,41 @@ const canvas_steps: [u8] = embed "../examples/canvas.steps"
 const canvas_calls: [u8] = embed "../examples/canvas.calls"
 const canvas_results: [u8] = embed "../examples/canvas.results"
 
+const opening = """
+  A value is missing if it is left out or is undefined.
+  A TypeError ends all the steps in progress, so nothing is converted after one.
+
+  Numbers:
+    1. A number is a finite 64-bit float (IEEE 754), and -0 is the same as 0.
+    2. A decimal is an optional + or -, one or more digits from 0 to 9 with at most one point before, among or after them, and an optional exponent. An exponent is e or E, an optional + or -, and one or more digits.
+    3. A string spells a number if all of it is a decimal that rounds to a finite float. It spells the nearest float, with ties going to even.
+    4. A number's spelling is what ECMAScript's Number::toString gives. It has the fewest significant digits that spell the number, and an exponent only if the number's size is below 0.000001 but not 0, or is at least 1e+21, as in 0, 1000000, -0.5, 1e-7 and 1.5e+21.
+  """
+
 // Runs a test's commands on a machine where the file `draft` holds this text.
 fn with_draft(draft: Str, scene: fn()) {
   scenarios.run(main, autostart: false, files: [("draft", draft)], scene)
+}
+
+// Expects `check` to reject the draft with exactly this report.
+pub fn expect_rejection(draft: Str, stderr: Str) {
+  with_draft(draft, () => {
+    expect run_command("check draft") == CommandResult { exit_code: 1, stderr }
+  })
+}
+
+// Expects `run` to print exactly this for the calls.
+pub fn expect_trace(draft: Str, calls: Str, stdout: Str, exit_code: Int = 0) {
+  with_draft(draft, () => {
+    expect run_command("run draft", input: calls) == CommandResult { exit_code, stdout }
+  })
+}
+
+// Expects `steps` to print exactly these sections, after those that every draft gets.
+pub fn expect_steps(draft: Str, sections: Str) {
+  with_draft(draft, () => {
+    expect run_command("steps draft") == CommandResult { stdout: "{opening}\n\n{sections}" }
+  })
 }
 
 test "check says nothing about a sound draft" with scenarios {
@@ -74,30 +107,23 @@ test "no steps are printed for a draft with a clash" with scenarios {
 }
 
 test "a draft that can't be parsed is rejected with 1" with scenarios {
-  with_draft("interface I \{\n  f(a);\n}", () => {
-    expect run_command("check draft")
-      == CommandResult { exit_code: 1, stderr: "draft:2:6: expected `:`\n" }
-  })
+  expect_rejection("interface I \{\n  f(a);\n}", "draft:2:6: expected `:`\n")
 }
 
 test "clashing overloads are rejected with 1, and shown" with scenarios {
-  with_draft("interface I \{\n  f(a: integer);\n  f(b: number | null);\n}", () => {
-    stderr = """
-      draft:3:3: no position tells these overloads of I.f apart in a call with 1 argument
-        overload 1, line 2: f(a: integer)
-        overload 2, line 3: f(b: number | null)
-        overloads 1 and 2 both apply if argument 1 is a number
+  stderr = """
+    draft:3:3: no position tells these overloads of I.f apart in a call with 1 argument
+      overload 1, line 2: f(a: integer)
+      overload 2, line 3: f(b: number | null)
+      overloads 1 and 2 both apply if argument 1 is a number
 
-      """
-    expect run_command("check draft") == CommandResult { exit_code: 1, stderr }
-  })
+    """
+  expect_rejection("interface I \{\n  f(a: integer);\n  f(b: number | null);\n}", stderr)
 }
 
 test "each problem is printed at its own place" with scenarios {
-  with_draft("record R \{\n  a: A;\n  b: B;\n}", () => {
-    stderr = "draft:2:3: there's no type named A\ndraft:3:3: there's no type named B\n"
-    expect run_command("check draft") == CommandResult { exit_code: 1, stderr }
-  })
+  stderr = "draft:2:3: there's no type named A\ndraft:3:3: there's no type named B\n"
+  expect_rejection("record R \{\n  a: A;\n  b: B;\n}", stderr)
 }
 
 test "a missing file or a wrong command exits with 2" with scenarios {
@@ -158,9 +184,7 @@ test "a loop of parents is reported at each definition on it" with scenarios {
     draft:4:11: C inherits from itself
 
     """
-  with_draft(draft, () => {
-    expect run_command("check draft") == CommandResult { exit_code: 1, stderr }
-  })
+  expect_rejection(draft, stderr)
 }
 
 test "a member that's declared again is reported at that member" with scenarios {
@@ -169,10 +193,7 @@ test "a member that's declared again is reported at that member" with scenarios 
     record B : A \{}
     record C : B \{ size: number = 2; }
     """
-  with_draft(draft, () => {
-    expect run_command("check draft")
-      == CommandResult { exit_code: 1, stderr: "draft:3:16: size is already declared in A\n" }
-  })
+  expect_rejection(draft, "draft:3:16: size is already declared in A\n")
 }
 
 test "an instance is taken for its ancestors in parameters, unions, lists and defaults"
@@ -186,7 +207,7 @@ test "an instance is taken for its ancestors in parameters, unions, lists and de
       wrap(into: Element, items: list<Node | string>, before: Node | null = new Text);
     }
     """
-  input = """
+  calls = """
     Range.wrap(new Div, [new Text, 7, new Div])
     Range.wrap(new Node, [])
     Range.wrap(new Element, [new Node, new Range])
@@ -212,9 +233,7 @@ test "an instance is taken for its ancestors in parameters, unions, lists and de
       5.2.  TypeError: items[1]: the value is an instance of Range (step 1 of converting to Node | string)
 
     """
-  with_draft(draft, () => {
-    expect run_command("run draft", input: input) == CommandResult { exit_code: 3, stdout }
-  })
+  expect_trace(draft, calls, stdout, exit_code: 3)
 }
 
 test "an instance selects the overload that takes its ancestor" with scenarios {
@@ -230,7 +249,7 @@ test "an instance selects the overload that takes its ancestor" with scenarios {
       mark(a: Element, b: number);
     }
     """
-  input = """
+  calls = """
     View.show(new Div)
     View.show(new Text)
     View.show(new Node)
@@ -267,9 +286,7 @@ test "an instance selects the overload that takes its ancestor" with scenarios {
       5.1.  TypeError: a: the value is an instance of Text (step 1 of converting to Element)
 
     """
-  with_draft(draft, () => {
-    expect run_command("run draft", input: input) == CommandResult { exit_code: 3, stdout }
-  })
+  expect_trace(draft, calls, stdout, exit_code: 3)
 }
 
 test "a call to an inherited operation follows the steps of the interface that declares it"
@@ -288,7 +305,7 @@ test "a call to an inherited operation follows the steps of the interface that d
     }
     interface Element : Node \{}
     """
-  input = """
+  calls = """
     Element.fire(\{x: "2.5", delay: 3})
     Target.fire(\{x: "far", delay: "soon"})
     Element.remove("4")
@@ -317,9 +334,7 @@ test "a call to an inherited operation follows the steps of the interface that d
       3.    TypeError: no overload takes 2 arguments
 
     """
-  with_draft(draft, () => {
-    expect run_command("run draft", input: input) == CommandResult { exit_code: 3, stdout }
-  })
+  expect_trace(draft, calls, stdout, exit_code: 3)
 }
 
 test "the steps list each interface's parent, and a record's inherited members" with scenarios {
@@ -332,16 +347,7 @@ test "the steps list each interface's parent, and a record's inherited members" 
       send(to: Node, init: KeyInit);
     }
     """
-  stdout = """
-    A value is missing if it is left out or is undefined.
-    A TypeError ends all the steps in progress, so nothing is converted after one.
-
-    Numbers:
-      1. A number is a finite 64-bit float (IEEE 754), and -0 is the same as 0.
-      2. A decimal is an optional + or -, one or more digits from 0 to 9 with at most one point before, among or after them, and an optional exponent. An exponent is e or E, an optional + or -, and one or more digits.
-      3. A string spells a number if all of it is a decimal that rounds to a finite float. It spells the nearest float, with ties going to even.
-      4. A number's spelling is what ECMAScript's Number::toString gives. It has the fewest significant digits that spell the number, and an exponent only if the number's size is below 0.000001 but not 0, or is at least 1e+21, as in 0, 1000000, -0.5, 1e-7 and 1.5e+21.
-
+  sections = """
     Inheritance:
       1. An instance of an interface is also an instance of all its ancestors.
       2. An interface has its parent's operations, except those whose names it declares itself.
@@ -376,9 +382,7 @@ test "the steps list each interface's parent, and a record's inherited members" 
       4. Return the value.
 
     """
-  with_draft(draft, () => {
-    expect run_command("steps draft") == CommandResult { stdout }
-  })
+  expect_steps(draft, sections)
 }
 
 test "null gives the same record as an empty one, or the same failure" with scenarios {
@@ -391,7 +395,7 @@ test "null gives the same record as an empty one, or the same failure" with scen
       move(to: Point);
     }
     """
-  input = """
+  calls = """
     I.listen(null)
     I.listen(\{})
     I.move(null)
@@ -421,9 +425,7 @@ test "null gives the same record as an empty one, or the same failure" with scen
       4.1.  TypeError: to.x: a required value is missing (step 3 of converting to Point)
 
     """
-  with_draft(draft, () => {
-    expect run_command("run draft", input: input) == CommandResult { exit_code: 3, stdout }
-  })
+  expect_trace(draft, calls, stdout, exit_code: 3)
 }
 
 test "null is an empty record as a member and as a list's item" with scenarios {
@@ -434,7 +436,7 @@ test "null is an empty record as a member and as a list's item" with scenarios {
       draw(style: Style);
     }
     """
-  input = """
+  calls = """
     I.draw(\{pen: null, pens: [\{width: 2}, null]})
     I.draw(\{pens: null})
     I.draw(\{label: null})
@@ -457,9 +459,7 @@ test "null is an empty record as a member and as a list's item" with scenarios {
       4.1.  TypeError: style.label: the value is null (step 1 of converting to string)
 
     """
-  with_draft(draft, () => {
-    expect run_command("run draft", input: input) == CommandResult { exit_code: 3, stdout }
-  })
+  expect_trace(draft, calls, stdout, exit_code: 3)
 }
 
 test "a default of null for a record rejects the draft" with scenarios {
@@ -470,9 +470,7 @@ test "a default of null for a record rejects the draft" with scenarios {
     }
     """
   stderr = "draft:3:5: the default for options would change to \{} when converted to Options\n"
-  with_draft(draft, () => {
-    expect run_command("check draft") == CommandResult { exit_code: 1, stderr }
-  })
+  expect_rejection(draft, stderr)
 }
 
 test "null selects the overload that takes a record" with scenarios {
@@ -485,7 +483,7 @@ test "null selects the overload that takes a record" with scenarios {
       jump(name: string);
     }
     """
-  input = """
+  calls = """
     I.scroll(null)
     I.scroll([])
     I.jump(null)
@@ -506,9 +504,7 @@ test "null selects the overload that takes a record" with scenarios {
       2.4.  TypeError: no overload applies when argument 1 is null
 
     """
-  with_draft(draft, () => {
-    expect run_command("run draft", input: input) == CommandResult { exit_code: 3, stdout }
-  })
+  expect_trace(draft, calls, stdout, exit_code: 3)
 }
 
 test "null converts to a union's record, and isn't shown as a default" with scenarios {
@@ -518,7 +514,7 @@ test "null converts to a union's record, and isn't shown as a default" with scen
       listen(type: string, options: Options | boolean = \{});
     }
     """
-  input = """
+  calls = """
     Target.listen("click", null)
     Target.listen("click", undefined)
     Target.listen("click", 0)
@@ -546,9 +542,7 @@ test "null converts to a union's record, and isn't shown as a default" with scen
       5.3.  call overload 1
 
     """
-  with_draft(draft, () => {
-    expect run_command("run draft", input: input) == CommandResult { stdout }
-  })
+  expect_trace(draft, calls, stdout)
 }
 
 test "the steps give null a last substep among overloads and in a union" with scenarios {
@@ -560,16 +554,7 @@ test "the steps give null a last substep among overloads and in a union" with sc
       g(a: Options | boolean);
     }
     """
-  stdout = """
-    A value is missing if it is left out or is undefined.
-    A TypeError ends all the steps in progress, so nothing is converted after one.
-
-    Numbers:
-      1. A number is a finite 64-bit float (IEEE 754), and -0 is the same as 0.
-      2. A decimal is an optional + or -, one or more digits from 0 to 9 with at most one point before, among or after them, and an optional exponent. An exponent is e or E, an optional + or -, and one or more digits.
-      3. A string spells a number if all of it is a decimal that rounds to a finite float. It spells the nearest float, with ties going to even.
-      4. A number's spelling is what ECMAScript's Number::toString gives. It has the fewest significant digits that spell the number, and an exponent only if the number's size is below 0.000001 but not 0, or is at least 1e+21, as in 0, 1000000, -0.5, 1e-7 and 1.5e+21.
-
+  sections = """
     To call I.f:
       1. Let count be the number of arguments, ignoring missing ones at the end.
       2. If count is 1, look at argument 1:
@@ -623,9 +608,7 @@ test "the steps give null a last substep among overloads and in a union" with sc
       3. Return the value.
 
     """
-  with_draft(draft, () => {
-    expect run_command("steps draft") == CommandResult { stdout }
-  })
+  expect_steps(draft, sections)
 }
 
 test "null still goes to an overload or a union that declares it" with scenarios {
@@ -651,9 +634,7 @@ test "null still goes to an overload or a union that declares it" with scenarios
       4.2.  call overload 1
 
     """
-  with_draft(draft, () => {
-    expect run_command("run draft", input: "I.f(null) I.g(null)") == CommandResult { stdout }
-  })
+  expect_trace(draft, "I.f(null) I.g(null)", stdout)
 }
 
 test "a default that would change is shown without the members' defaults" with scenarios {
@@ -664,9 +645,7 @@ test "a default that would change is shown without the members' defaults" with s
     }
     """
   stderr = "draft:3:5: the default for o would change to \{a: 1} when converted to O\n"
-  with_draft(draft, () => {
-    expect run_command("check draft") == CommandResult { exit_code: 1, stderr }
-  })
+  expect_rejection(draft, stderr)
 }
 
 fn types_with_steps(draft: Str) -> List<Text> {
@@ -700,9 +679,7 @@ test "a default of its own record has an end if it gives that member a value" wi
       5.2.  call overload 1
 
     """
-  with_draft(draft, () => {
-    expect run_command("run draft", input: "I.f()\n") == CommandResult { stdout }
-  })
+  expect_trace(draft, "I.f()\n", stdout)
 }
 
 const parents =
@@ -738,11 +715,6 @@ test "four overloads of interfaces with children clash, though any three get alo
       overloads 1 and 2 both apply if argument 2 is a string
 
     """
-  with_draft(three + "}", () => {
-    expect run_command("run draft", input: "I.f(new C2, 7)\nI.f(new T0, new C1)\n")
-      == CommandResult { stdout }
-
-    write_file("draft", three + "  f(a: T0, b: T2);\n}")
-    expect run_command("check draft") == CommandResult { exit_code: 1, stderr }
-  })
+  expect_trace(three + "}", "I.f(new C2, 7)\nI.f(new T0, new C1)\n", stdout)
+  expect_rejection(three + "  f(a: T0, b: T2);\n}", stderr)
 }
