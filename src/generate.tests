@@ -1,7 +1,7 @@
 import ./drafts { SmallOverload, SmallType }
 
 // Returns the lines that say why a draft is rejected, or none if it's accepted.
-fn complaints(text: Str) -> List<Text> {
+pub fn complaints(text: Str) -> List<Text> {
   _ = generate(text) catch e {
     return e.problems.flat_map(problem => [problem.message] + problem.details)
   }
@@ -309,74 +309,6 @@ test "defaults that double at each level are checked without delay" {
   expect complaints(draft) == []
 }
 
-test "a parent may be defined anywhere, and has to be of its child's sort" {
-  expect complaints(`interface B : A {} record S : R {} interface A {} record R {}`) == []
-  expect complaints(`record R { a: X; } interface B : Y {} record S : Z {}`)
-    == ["X", "Y", "Z"].map(name => "there's no type named {name}")
-
-  (sort, other) = each(("record", "I"), ("interface", "R"))
-  parent = each(other, "E", "null", "boolean", "integer", "number", "string", "list", "list<R>")
-  expect complaints(`enum E { "a" } record R {} interface I {} ` + "{sort} B : {parent} \{}")
-    == ["B can't inherit from {parent}"]
-}
-
-test "a parent of another sort closes no loop" {
-  expect complaints(`interface A : B {} record B : A {}`)
-    == ["A can't inherit from B", "B can't inherit from A"]
-}
-
-// Each of four definitions has any of them as its parent, or none.
-test "each definition on a loop is reported, and no other" {
-  sort = each("record", "interface")
-  for code in 0..5.pow(4) {
-    parents = List.filled_by(4, at => code / 5.pow(at) % 5)
-    var text = "", expected = List<Text>()
-    for at, parent in parents {
-      text.add(if parent == 4 { "{sort} D{at} \{}" } else { "{sort} D{at} : D{parent} \{}" })
-
-      var reached: List<Int> = [parent]
-      for step in 0..4 { reached.push(parents.get(reached[step]) else 4) }
-      if reached.has(at) { expected.push("D{at} inherits from itself") }
-    }
-
-    expect complaints(text) == expected
-  }
-}
-
-// Each of four records has an earlier one as its parent, or none, and may declare `size`.
-test "a member whose name an ancestor has is reported, with the furthest such ancestor" {
-  parents = [-1, each(-1..1), each(-1..2), each(-1..3)]
-  for code in 0..16 {
-    declares = List.filled_by(4, at => code / 2.pow(at) % 2 == 1)
-    var text = "", expected = List<Text>()
-    for at in reverse 0..4 {
-      heading = if parents[at] < 0 { "R{at}" } else { "R{at} : R{parents[at]}" }
-      text.add("record {heading} \{ {if declares[at] { "size: number;" } else { "" }} }")
-
-      var furthest = at, ancestor = parents[at]
-      while ancestor >= 0 {
-        if declares[ancestor] { furthest = ancestor }
-        ancestor = parents[ancestor]
-      }
-
-      if declares[at] and furthest != at {
-        expected.push("size is already declared in R{furthest}")
-      }
-    }
-
-    expect complaints(text) == expected
-  }
-}
-
-test "a member that's declared again is looked for only once every parent is sound" {
-  draft = `record A { size: null; } record B : A { size: null; }`
-  expect complaints(draft + `interface I : I {}`) == ["I inherits from itself"]
-  expect complaints(draft + `interface I : A {}`) == ["I can't inherit from A"]
-  expect complaints(draft + `interface I : X {}`) == ["there's no type named X"]
-  expect complaints(draft + `interface I { f(a: X); }`)
-    == ["size is already declared in A", "there's no type named X"]
-}
-
 test "the checks on defaults count inherited members" {
   records = `record A { a: null; } record B : A {}`
   expect complaints(records + `interface I { f(b: B = {a: null}); }`) == []
@@ -428,16 +360,6 @@ test "a default may be an instance of a descendant, but not of an ancestor" {
     == []
   expect complaints(nodes + `record R { a: Element = new Node; }`)
     == ["the default for a doesn't convert to Element: the value is an instance of Node"]
-}
-
-test "an operation's problems are reported only for the interface that declares it" {
-  expect complaints(`interface A { f(); } interface B : A { f(); }`) == []
-  expect complaints(`interface A { f(); f(); g(a: null = 1); } interface B : A {}`)
-      .filter(line => not line.starts_with("overload "))
-    == [
-      "no position tells these overloads of A.f apart in a call with 0 arguments",
-      "the default for a doesn't convert to null: the value is a number",
-    ]
 }
 
 type SmallUnion = List<SmallType> where 2 <= it.size <= 4

@@ -171,220 +171,6 @@ test "line ends and a byte-order mark change no output and no position" with sce
   })
 }
 
-test "a loop of parents is reported at each definition on it" with scenarios {
-  draft = """
-    interface D : A \{}
-    interface A : B \{}
-    interface B : C \{}
-    interface C : A \{}
-    """
-  stderr = """
-    draft:2:11: A inherits from itself
-    draft:3:11: B inherits from itself
-    draft:4:11: C inherits from itself
-
-    """
-  expect_rejection(draft, stderr)
-}
-
-test "a member that's declared again is reported at that member" with scenarios {
-  draft = """
-    record A \{ size: number = 1; }
-    record B : A \{}
-    record C : B \{ size: number = 2; }
-    """
-  expect_rejection(draft, "draft:3:16: size is already declared in A\n")
-}
-
-test "an instance is taken for its ancestors in parameters, unions, lists and defaults"
-    with scenarios {
-  draft = """
-    interface Div : Element \{}
-    interface Element : Node \{}
-    interface Text : Node \{}
-    interface Node \{}
-    interface Range \{
-      wrap(into: Element, items: list<Node | string>, before: Node | null = new Text);
-    }
-    """
-  calls = """
-    Range.wrap(new Div, [new Text, 7, new Div])
-    Range.wrap(new Node, [])
-    Range.wrap(new Element, [new Node, new Range])
-    """
-  stdout = """
-    Range.wrap(new Div, [new Text, 7, new Div])
-      1.    count is 2
-      2.    select overload 1, wrap(into: Element, items: list<Node | string>, before: Node | null = new Text)
-      5.1.  into = new Div
-      5.2.  items = [new Text, "7", new Div]
-      5.3.  before = new Text (default)
-      5.4.  call overload 1
-
-    Range.wrap(new Node, [])
-      1.    count is 2
-      2.    select overload 1, wrap(into: Element, items: list<Node | string>, before: Node | null = new Text)
-      5.1.  TypeError: into: the value is an instance of Node (step 1 of converting to Element)
-
-    Range.wrap(new Element, [new Node, new Range])
-      1.    count is 2
-      2.    select overload 1, wrap(into: Element, items: list<Node | string>, before: Node | null = new Text)
-      5.1.  into = new Element
-      5.2.  TypeError: items[1]: the value is an instance of Range (step 1 of converting to Node | string)
-
-    """
-  expect_trace(draft, calls, stdout, exit_code: 3)
-}
-
-test "an instance selects the overload that takes its ancestor" with scenarios {
-  draft = """
-    interface Node \{}
-    interface Element : Node \{}
-    interface Div : Element \{}
-    interface Text : Node \{}
-    interface View \{
-      show(a: Element);
-      show(a: Text);
-      mark(a: Node, b: string);
-      mark(a: Element, b: number);
-    }
-    """
-  calls = """
-    View.show(new Div)
-    View.show(new Text)
-    View.show(new Node)
-    View.mark(new Div, "x")
-    View.mark(new Text, 1)
-    """
-  stdout = """
-    View.show(new Div)
-      1.    count is 1
-      2.1.  select overload 1, show(a: Element)
-      4.1.  a = new Div
-      4.2.  call overload 1
-
-    View.show(new Text)
-      1.    count is 1
-      2.2.  select overload 2, show(a: Text)
-      5.1.  a = new Text
-      5.2.  call overload 2
-
-    View.show(new Node)
-      1.    count is 1
-      2.3.  TypeError: no overload applies when argument 1 is an instance of Node
-
-    View.mark(new Div, "x")
-      1.    count is 2
-      2.1.  select overload 1, mark(a: Node, b: string)
-      4.1.  a = new Div
-      4.2.  b = "x"
-      4.3.  call overload 1
-
-    View.mark(new Text, 1)
-      1.    count is 2
-      2.2.  select overload 2, mark(a: Element, b: number)
-      5.1.  TypeError: a: the value is an instance of Text (step 1 of converting to Element)
-
-    """
-  expect_trace(draft, calls, stdout, exit_code: 3)
-}
-
-test "a call to an inherited operation follows the steps of the interface that declares it"
-    with scenarios {
-  draft = """
-    record Init \{ bubbles: boolean = false; delay?: integer; }
-    record UIInit : Init \{ detail: integer = 0; }
-    record MouseInit : UIInit \{ x: number; }
-    interface Target \{
-      fire(init: MouseInit);
-      remove(key: string);
-      remove(key: string, all: boolean);
-    }
-    interface Node : Target \{
-      remove(index: integer);
-    }
-    interface Element : Node \{}
-    """
-  calls = """
-    Element.fire(\{x: "2.5", delay: 3})
-    Target.fire(\{x: "far", delay: "soon"})
-    Element.remove("4")
-    Node.remove("4", true)
-    """
-  stdout = """
-    Element.fire(\{x: "2.5", delay: 3}) (inherited from Target)
-      1.    count is 1
-      2.    select overload 1, fire(init: MouseInit)
-      4.1.  init = \{bubbles: false, delay: 3, detail: 0, x: 2.5}
-      4.2.  call overload 1
-
-    Target.fire(\{x: "far", delay: "soon"})
-      1.    count is 1
-      2.    select overload 1, fire(init: MouseInit)
-      4.1.  TypeError: init.delay: "soon" doesn't spell a number (step 3 of converting to integer)
-
-    Element.remove("4") (inherited from Node)
-      1.    count is 1
-      2.    select overload 1, remove(index: integer)
-      4.1.  index = 4
-      4.2.  call overload 1
-
-    Node.remove("4", true)
-      1.    count is 2
-      3.    TypeError: no overload takes 2 arguments
-
-    """
-  expect_trace(draft, calls, stdout, exit_code: 3)
-}
-
-test "the steps list each interface's parent, and a record's inherited members" with scenarios {
-  draft = """
-    record Init \{ bubbles: boolean = false; }
-    record KeyInit : Init \{ repeat?: boolean; }
-    interface Div : Element \{}
-    interface Element : Node \{}
-    interface Node \{
-      send(to: Node, init: KeyInit);
-    }
-    """
-  sections = """
-    Inheritance:
-      1. An instance of an interface is also an instance of all its ancestors.
-      2. An interface has its parent's operations, except those whose names it declares itself.
-      3. The parent of Div is Element.
-      4. The parent of Element is Node.
-
-    To call Node.send:
-      1. Let count be the number of arguments, ignoring missing ones at the end.
-      2. If count is 2, select overload 1 and go to step 4.
-      3. Otherwise, throw a TypeError.
-      4. For overload 1, send(to: Node, init: KeyInit):
-        4.1. If argument 1 is missing, throw a TypeError. Otherwise, let `to` be argument 1 converted to Node.
-        4.2. If argument 2 is missing, throw a TypeError. Otherwise, let `init` be argument 2 converted to KeyInit.
-        4.3. Call overload 1 with (`to`, `init`), and stop.
-
-    To convert a value to boolean:
-      1. Unless the value is a string, a number or a boolean, throw a TypeError.
-      2. If the value is a number, replace it with false if it is 0, or else true.
-      3. If the value is a string, replace it with false if it is empty, or else true.
-      4. Return the value.
-
-    To convert a value to Node:
-      1. Unless the value is an instance of Node, throw a TypeError.
-      2. Return the value.
-
-    To convert a value to KeyInit:
-      1. Unless the value is a record or null, throw a TypeError.
-      2. If the value is null, replace it with an empty record.
-      3. Replace the value with a record of only the members that these steps define:
-        3.1. If the value's `bubbles` is missing, let `bubbles` be false converted to boolean. Otherwise, let `bubbles` be the value's `bubbles` converted to boolean.
-        3.2. If the value's `repeat` is missing, leave `repeat` missing. Otherwise, let `repeat` be the value's `repeat` converted to boolean.
-      4. Return the value.
-
-    """
-  expect_steps(draft, sections)
-}
-
 test "null gives the same record as an empty one, or the same failure" with scenarios {
   draft = """
     record Base \{ capture: boolean = false; }

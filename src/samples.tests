@@ -97,49 +97,3 @@ test "the memory that a value takes doesn't grow with its depth" {
   (default, argument) = each((`{}`, nested[..]), (nested[..], ""))
   expect_converts_in_16_mb("{record} interface I \{ f(a: R = {default}); }", "I.f({argument})")
 }
-
-// D0 is the root, D1 its child, and D2 and D3 are D1's. Each may declare f, for its own count.
-test "a call goes to the nearest interface that declares its name, and to no further overload" {
-  lineages: List<List<Int>> = [[0], [1, 0], [2, 1, 0], [3, 1, 0]]
-  declares = [each(false, true), each(false, true), each(false, true), each(false, true)]
-  var draft = ""
-  for at, lineage in lineages {
-    parent = lineage.get(1).map(above => ": D{above}") else ""
-    parameters = List.filled_by(at, position => "p{position}: null").join(", ")
-    draft.add("interface D{at} {parent} \{ {if declares[at] { "f({parameters});" } else { "" }} }")
-  }
-
-  steps = generate.generate(draft)
-  for at, lineage in lineages {
-    for count in 0..4 {
-      call = "D{at}.f({List.filled_by(count, _ => "null").join(", ")})"
-      nearest = lineage.first_where(above => declares[above]) else {
-        expect run(steps, call) fails scan.ParseError(e)
-          and e.message == "the draft has no operation D{at}.f"
-        continue
-      }
-
-      report = run(steps, call)
-      origin = if nearest == at { "" } else { " (inherited from D{nearest})" }
-      expect report.text.lines()[0] == call + origin
-      expect (report.refused == 0) == (count == nearest)
-    }
-  }
-}
-
-test "an instance converts, unchanged, to just the types that the model says" {
-  type = each(SmallType.all)
-  steps = generate.generate(drafts.draft_text([
-    SmallOverload { types: [type], required: 1, has_defaults: false },
-  ]))
-  for given in SmallValue.all.filter(value => value.literal.starts_with("new ")) {
-    report = run(steps, "I.f({given.literal})")
-    expect report.text.contains("p0 = {given.literal}\n") == type.kinds.contains(given.letter)
-  }
-}
-
-test "a record's name or an enum's is no interface's descendant" {
-  steps =
-    generate.generate(`record R {} enum E { "a" } interface I { f(a: I); } interface J : I {}`)
-  expect run(steps, "I.f(new R) I.f(new E) I.f(new string)").refused == 3
-}
