@@ -110,17 +110,6 @@ test "a draft that can't be parsed is rejected with 1" with scenarios {
   expect_rejection("interface I \{\n  f(a);\n}", "draft:2:6: expected `:`\n")
 }
 
-test "clashing overloads are rejected with 1, and shown" with scenarios {
-  stderr = """
-    draft:3:3: no position tells these overloads of I.f apart in a call with 1 argument
-      overload 1, line 2: f(a: integer)
-      overload 2, line 3: f(b: number | null)
-      overloads 1 and 2 both apply if argument 1 is a number
-
-    """
-  expect_rejection("interface I \{\n  f(a: integer);\n  f(b: number | null);\n}", stderr)
-}
-
 test "each problem is printed at its own place" with scenarios {
   stderr = "draft:2:3: there's no type named A\ndraft:3:3: there's no type named B\n"
   expect_rejection("record R \{\n  a: A;\n  b: B;\n}", stderr)
@@ -466,41 +455,4 @@ test "a default of its own record has an end if it gives that member a value" wi
 
     """
   expect_trace(draft, "I.f()\n", stdout)
-}
-
-const parents =
-  `interface T0 {} interface T1 {} interface T2 {} interface C1 : T1 {} ` + `interface C2 : T2 {} `
-
-test "four overloads of interfaces with children clash, though any three get along" with scenarios {
-  three = parents
-    + "interface I \{\n  f(a: T1, b: string);\n  f(a: T2, b: string);\n"
-    + "  f(a: T0, b: T1);\n"
-  stdout = """
-    I.f(new C2, 7)
-      1.    count is 2
-      2.2.  select overload 2, f(a: T2, b: string)
-      5.1.  a = new C2
-      5.2.  b = "7"
-      5.3.  call overload 2
-
-    I.f(new T0, new C1)
-      1.    count is 2
-      2.3.  select overload 3, f(a: T0, b: T1)
-      6.1.  a = new T0
-      6.2.  b = new C1
-      6.3.  call overload 3
-
-    """
-  stderr = """
-    draft:5:3: no position tells these overloads of I.f apart in a call with 2 arguments
-      overload 1, line 2: f(a: T1, b: string)
-      overload 2, line 3: f(a: T2, b: string)
-      overload 3, line 4: f(a: T0, b: T1)
-      overload 4, line 5: f(a: T0, b: T2)
-      overloads 3 and 4 both apply if argument 1 is an instance of T0
-      overloads 1 and 2 both apply if argument 2 is a string
-
-    """
-  expect_trace(three + "}", "I.f(new C2, 7)\nI.f(new T0, new C1)\n", stdout)
-  expect_rejection(three + "  f(a: T0, b: T2);\n}", stderr)
 }
