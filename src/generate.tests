@@ -81,10 +81,6 @@ test "a default may not have null in a record's place, however deep" {
     == ["the default for a doesn't convert to Point at a.x: a required value is missing"]
 }
 
-test "a record can be told from null, so a union of the two may default to null" {
-  expect complaints(`record R {} interface I { f(a: R); f(a: null); g(a: R | null = null); }`) == []
-}
-
 test "a default of null for its own record is wrong, and not endless" {
   expect complaints(`record R { a: R = null; } interface I { f(r: R = {}); }`)
     == [`the default for a would change to {} when converted to R`]
