@@ -2,6 +2,7 @@
 import scan { LineIndex }
 import ./clashes
 import ./conversion
+import ./defaults
 import ./dispatch { Shape }
 import ./draft { Draft, Overload, Problem }
 import ./hierarchy { Hierarchy }
@@ -28,7 +29,7 @@ pub fn generate(text: Str) -> Program {
 
   conversions = conversion.for_draft(draft)
   lines = LineIndex.new(text)
-  var problems = validate.default_problems(draft, conversions)
+  var problems = defaults.problems(draft, conversions)
   var operations = Map<Text, Operation>()
   for interface, definition in draft.definitions {
     invariant not problems.is_empty()

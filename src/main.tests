@@ -56,6 +56,22 @@ test "steps prints the example's steps, which have every kind of sentence" with 
   })
 }
 
+fn types_with_steps(draft: Str) -> List<Text> {
+  write_file("draft", draft)
+  printed = run_command("steps draft")
+  expect printed.exit_code == 0
+  printed.stdout.lines().filter_map(line => "{try line.strip_prefix("To convert a value to ")}")
+}
+
+test "a type gets printed steps only if a parameter or a member names it" with scenarios {
+  types = `enum Side { "left", "right" } record Spare { on: boolean; }`
+  with_draft("", () => {
+    expect types_with_steps(types) == ["boolean:"]
+    expect types_with_steps(types + `interface I { f(a: list<Side | null>); }`)
+      == ["boolean:", "list<Side | null>:", "Side | null:", "Side:", "null:"]
+  })
+}
+
 test "run traces the example's calls, and exits with 3 as some are refused" with scenarios {
   with_draft(canvas_draft.utf8_lossy(), () => {
     write_file("calls", canvas_calls)
@@ -158,60 +174,4 @@ test "line ends and a byte-order mark change no output and no position" with sce
       expect run_command("run draft", input: mark + calls.replace("\n", line_end)) == plain
     }
   })
-}
-
-test "a default of null for a record rejects the draft" with scenarios {
-  draft = """
-    record Options \{ once: boolean = false; }
-    interface I \{
-      f(options: Options = null);
-    }
-    """
-  stderr = "draft:3:5: the default for options would change to \{} when converted to Options\n"
-  expect_rejection(draft, stderr)
-}
-
-test "a default that would change is shown without the members' defaults" with scenarios {
-  draft = """
-    record O \{ a: integer; b: boolean = true; }
-    interface I \{
-      g(o: O = \{a: 1.5});
-    }
-    """
-  stderr = "draft:3:5: the default for o would change to \{a: 1} when converted to O\n"
-  expect_rejection(draft, stderr)
-}
-
-fn types_with_steps(draft: Str) -> List<Text> {
-  write_file("draft", draft)
-  printed = run_command("steps draft")
-  expect printed.exit_code == 0
-  printed.stdout.lines().filter_map(line => "{try line.strip_prefix("To convert a value to ")}")
-}
-
-test "a type gets printed steps only if a parameter or a member names it" with scenarios {
-  types = `enum Side { "left", "right" } record Spare { on: boolean; }`
-  with_draft("", () => {
-    expect types_with_steps(types) == ["boolean:"]
-    expect types_with_steps(types + `interface I { f(a: list<Side | null>); }`)
-      == ["boolean:", "list<Side | null>:", "Side | null:", "Side:", "null:"]
-  })
-}
-
-test "a default of its own record has an end if it gives that member a value" with scenarios {
-  draft = """
-    record Options \{ smooth: boolean = false; fallback: Options | null = \{fallback: null}; }
-    interface I \{
-      f(o: Options = \{});
-    }
-    """
-  stdout = """
-    I.f()
-      1.    count is 0
-      2.    select overload 1, f(o: Options = \{})
-      5.1.  o = \{smooth: false, fallback: \{smooth: false, fallback: null}} (default)
-      5.2.  call overload 1
-
-    """
-  expect_trace(draft, "I.f()\n", stdout)
 }

@@ -1,11 +1,7 @@
-// What can be wrong with the parents, types and defaults in a draft that parses.
-import ./conversion { Conversions }
-import ./convert
-import ./depth { Measured }
-import ./draft { Draft, Field, Parent, Problem, Type }
+// What can be wrong with the parents and types in a draft that parses.
+import ./draft { Draft, Parent, Problem, Type }
 import ./hierarchy { Hierarchy, Place }
 import ./overlaps
-import ./value { Value }
 
 pub fn name_problems(draft: Draft) -> List<Problem> {
   var problems = parent_problems(draft)
@@ -109,57 +105,4 @@ fn union_faults(members: [Type], draft: Draft, interfaces: Hierarchy) -> List<Te
     pair = "{members[overlap.first].spelling()} from {members[overlap.second].spelling()}"
     "a union can't tell {pair} when the value is {overlap.kind.phrase()}"
   })
-}
-
-// A caller should never be refused because of a default, or get one that differs from what the
-// signature shows, as `flag: boolean = "false"` would. Each default is checked once, where it's
-// declared, and isn't filled in to the others that use it.
-pub fn default_problems(draft: Draft, conversions: Conversions) -> List<Problem> {
-  unfilled = conversion.without_defaults(conversions)
-  var problems = List<Problem>(), measured = Measured()
-  for field in draft.fields() {
-    :defaulted(default) = field.presence else continue
-    fault = fault_in_default(field, default, conversions, unfilled, edit measured) else continue
-    problems.push(Problem { offset: field.offset, message: "the default for {field.name} {fault}" })
-  }
-
-  problems
-}
-
-fn fault_in_default(
-  field: Field,
-  default: Value,
-  conversions: Conversions,
-  unfilled: Conversions,
-  edit measured: Measured,
-) -> Text? {
-  type = field.type.spelling()
-  converted = {
-    if depth.is_too_deep(conversions, edit measured, type, default) { fail TooDeep {} }
-    convert.convert(unfilled, type, default)
-  } catch failure {
-    return match failure {
-      convert.Refusal(refusal) => {
-        place = if refusal.path.is_empty() { "" } else { " at {field.name}{refusal.path}" }
-        "doesn't convert to {type}{place}: {refusal.reason}"
-      }
-      TooDeep(_) => "contains itself, or nests too deeply, once its own defaults are filled in"
-    }
-  }
-
-  if is_preserved(default, converted) { return none }
-  "would change to {converted.literal()} when converted to {type}"
-}
-
-// Whether all that was written is still there.
-fn is_preserved(written: Value, converted: Value) -> Bool {
-  match (written, converted) {
-    (:list(before), :list(after)) => every index, item in before {
-      is_preserved(item, after[index])
-    }
-    (:record(before), :record(after)) => before.all((name, member) => {
-      member is :undefined or (after.get(name) is some(kept) and is_preserved(member, kept))
-    })
-    else => written == converted
-  }
 }
