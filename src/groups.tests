@@ -88,7 +88,7 @@ test "each group needs all its overloads to clash, and no clash is left over" (r
 }
 
 // Generated rows mostly clash in pairs, and these often take three overloads to clash.
-test "the same holds for any four overloads of two parameters and three kinds" {
+test "among any four small overloads, no group has one to spare and no clash is left over" {
   three: [SmallKind; 3] = each([:null, :boolean, :list], [:root, :child, :sibling])
   for code in 0..9.pow(4) {
     rows: Rows = List.filled_by(4, overload => {

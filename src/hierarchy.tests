@@ -30,6 +30,9 @@ test "a place is within its own and its ancestors', and no other, in every fores
 
 type Picks = List<Size> where it.size <= 40
 
-test "the same holds in larger forests" (picks: Picks, is_reversed: Bool) {
+test "a place is within its own and its ancestors', and no other, in larger forests" (
+  picks: Picks,
+  is_reversed: Bool,
+) {
   expect_ancestry(picks, is_reversed)
 }

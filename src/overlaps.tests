@@ -45,7 +45,10 @@ type Picks = List<Size> where it.size <= 20
 
 // Interface n has any earlier one as its parent, or none, as `parents[n]` says. Each of `picks` is
 // one of them, or else null, so some interfaces are named twice and some never.
-test "the same holds for any options among any families" (parents: Picks, picks: Picks) {
+test "each option is paired with the first earlier one that it overlaps, in any family" (
+  parents: Picks,
+  picks: Picks,
+) {
   names = List.filled_by(parents.size, at => "T{at}")
   var links = Map<Text, Text>()
   for at, parent in parents {
