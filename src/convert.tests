@@ -1,3 +1,4 @@
+import ./ladders { ladder }
 import ./parse
 import ./tokens
 import ./value as values
@@ -160,8 +161,7 @@ test "the first failure inside a value is the one reported" {
 }
 
 test "a conversion may go 1,000 deep, and no deeper" {
-  var text = "record D1000 \{}"
-  for level in 0..1000 { text.add("record D{level} \{ a: D{level + 1} = \{}; }") }
+  text = ladder([:plain], 1000).join("\n")
   conversions = conversion.for_draft(parse.read_draft("{text} record Subject \{ field: D0; }"))
 
   empty: Value = each(:record(Frozen.of(Map())), :null)

@@ -1,32 +1,11 @@
 // Which defaults a draft may have, and how a wrong one is reported.
+import scan
 import server/scenarios
 import ./families { nodes }
 import ./generate { complaints }
+import ./ladders { Link, ladder }
 import ./main { expect_rejection, expect_trace }
 import ./parse
-
-// The ways in which a member can lead to another record, T. `levels` is how many levels of
-// conversion that adds when the member is missing.
-table Link | form: Str                           | levels: Int {
-  plain    | `: T = {}`                          | 1
-  nullable | `: T | null = {}`                   | 2
-  twice    | `: list<T> = [{}, {m0: undefined}]` | 2
-  nested   | `: list<list<T | null>> = [[{}]]`   | 4
-  null     | `: T | null = null`                 | 0
-  optional | `?: T`                              | 0
-}
-
-fn Link.member(self, index: Int, record: Int) -> Text {
-  "m{index}" + @form.replace("T", "D{record}") + ";"
-}
-
-// Record D0 has these links to D1, which has them to D2, and so on. Each is written on a line.
-fn ladder(links: [Link], levels: Size) -> List<Text> {
-  List.filled_by(levels, level => {
-    members = List.filled_by(links.size, index => links[index].member(index, level + 1))
-    "record D{level} \{ {members.join(" ")} }"
-  }) + ["record D{levels} \{}"]
-}
 
 // Returns the offsets of the defaults that are reported.
 fn reported(text: Str) -> List<Size> {
@@ -272,33 +251,33 @@ test "a default that goes too deep is reported, and one that fits isn't, whateve
     parts.push(("record D{hub} \{ {members} }", too_deep))
   }
 
-  for at in 0..length {
-    record = "record D{4 + at} \{ n{at}: D{5 + at} = \{}; }"
-    parts.push((record, if length - at > 1000 { ["n{at}"] } else { [] }))
+  for at, record in ladder([:plain], length, first: 4) {
+    parts.push((record, if length - at > 1000 { ["m0"] } else { [] }))
   }
 
-  parts.push(("record D{4 + length} \{}", []))
   for at in 0..5 {
     user = "interface I{at} \{ f(a{at}: D{at} = \{}); }"
     parts.push((user, if levels[at] > 1000 { ["a{at}"] } else { [] }))
   }
 
   if is_reversed { parts.reverse() }
-  draft = parse.read_draft(parts.map(part => part.0).join("\n"))
   fault = "contains itself, or nests too deeply, once its own defaults are filled in"
-  expect problems(draft, conversion.for_draft(draft)).map(problem => problem.message)
-    == parts.flat_map(part => part.1).map(name => "the default for {name} {fault}")
+  var expected = List<(Int, Text)>()
+  for line, (_, too_deep) in parts {
+    for name in too_deep { expected.push((line + 1, "the default for {name} {fault}")) }
+  }
+
+  text = parts.map(part => part.0).join("\n")
+  lines = scan.LineIndex.new(text)
+  draft = parse.read_draft(text)
+  found = problems(draft, conversion.for_draft(draft))
+  expect found.map(problem => (Int(lines.line_at(problem.offset)), problem.message)) == expected
 }
 
 // Defaults that are large once they are filled in.
 
 test "defaults that double at each level are checked without delay" {
-  var draft = "record D40 \{}"
-  for level in 0..40 {
-    draft.add("record D{level} \{ a: D{level + 1} = \{}; b: D{level + 1} = \{}; }")
-  }
-
-  expect complaints(draft) == []
+  expect complaints(ladder([:plain, :plain], 40).join("\n")) == []
 }
 
 type Links = List<Link> where it.size <= 4

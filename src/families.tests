@@ -8,6 +8,18 @@ pub fn instance(interface: Str) -> Kind {
   :object(Hierarchy(["A", "B", "C", "D"], parents).place(interface))
 }
 
+// Returns names and their parents. Number n has any earlier one as its parent, or none, as
+// `picks[n]` says.
+pub fn drawn(picks: [Size]) -> (List<Text>, List<(Text, Text)>) {
+  names = List.filled_by(picks.size, at => "T{at}")
+  var links = List<(Text, Text)>()
+  for at, pick in picks {
+    if pick % (at + 1) < at { links.push((names[at], names[pick % (at + 1)])) }
+  }
+
+  (names, links)
+}
+
 // Definitions for a draft.
 pub const nodes = `interface Node {} interface Element : Node {} interface Div : Element {} `
   + `interface Text : Node {} `

@@ -1,16 +1,12 @@
+import ./families
+
 // The model climbs from parent to parent.
 fn descends(parents: Map<Text, Text>, name: Str, ancestor: Str) -> Bool {
   name == ancestor or (parents.get(name) is some(parent) and descends(parents, parent, ancestor))
 }
 
-// Definition n has any earlier one as its parent, or none, as `picks[n]` says.
 fn expect_ancestry(picks: [Size], is_reversed: Bool) {
-  names = List.filled_by(picks.size, at => "D{at}")
-  var links = List<(Text, Text)>()
-  for at, pick in picks {
-    if pick % (at + 1) < at { links.push((names[at], names[pick % (at + 1)])) }
-  }
-
+  (names, links) = families.drawn(picks)
   parents = Map.of_pairs(if is_reversed { links.reversed() } else { links })
   made = Hierarchy(if is_reversed { names.reversed() } else { names }, parents)
   expect made.places.keys().sorted() == names.sorted()

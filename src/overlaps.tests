@@ -43,19 +43,13 @@ test "each option is paired with the first earlier one that it overlaps, among a
 
 type Picks = List<Size> where it.size <= 20
 
-// Interface n has any earlier one as its parent, or none, as `parents[n]` says. Each of `picks` is
-// one of them, or else null, so some interfaces are named twice and some never.
+// Each of `picks` is one of the interfaces, or else null, so some are named twice and some never.
 test "each option is paired with the first earlier one that it overlaps, in any family" (
   parents: Picks,
   picks: Picks,
 ) {
-  names = List.filled_by(parents.size, at => "T{at}")
-  var links = Map<Text, Text>()
-  for at, parent in parents {
-    if parent % (at + 1) < at { links[names[at]] = names[parent % (at + 1)] }
-  }
-
-  interfaces = Hierarchy(names, links)
+  (names, links) = families.drawn(parents)
+  interfaces = Hierarchy(names, Map.of_pairs(links))
   kinds = names.map(name => Kind.object(interfaces.place(name))) + [:null]
   expect_first_overlaps(picks.map(pick => kinds[pick % kinds.size]))
 }

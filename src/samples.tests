@@ -1,6 +1,7 @@
 import tasks
 import ./drafts { SmallOverload, SmallType, SmallValue }
 import ./generate
+import ./ladders { ladder }
 
 test "a call that fits an overload is made to it" (generated: List<SmallOverload>) {
   overloads = drafts.without_clashes(generated)
@@ -51,9 +52,8 @@ test "the deepest value that can be written converts" {
 }
 
 test "defaults that make an argument too deep are an error, and not a TypeError" {
-  var draft = `interface I { f(a: R); } record R { a?: R; b: D0 = {}; } record D950 {}`
-  for level in 0..950 { draft.add("record D{level} \{ a: D{level + 1} = \{}; }") }
-  steps = generate.generate(draft)
+  draft = `interface I { f(a: R); } record R { a?: R; b: D0 = {}; }`
+  steps = generate.generate(draft + ladder([:plain], 950).join("\n"))
 
   expect run(steps, `I.f({})`).refused == 0
   expect run(
