@@ -1,45 +1,39 @@
 #!/bin/sh
 # Each command of $PROGRAM has two seconds to reject a large draft whose defaults go too deep.
 set -eu
+. "$(dirname "$0")/helpers.sh"
 
-commands='check steps run'
-
-# Expects this many defaults in the file `draft` to be reported as too deep, and nothing else.
+# Usage: expect_too_deep COUNT LABEL COMMAND...
+# Each command has to report COUNT defaults in the file `draft` as too deep, and nothing else.
 expect_too_deep() {
-  for command in $commands; do
-    code=0
-    timeout 2 "$PROGRAM" "$command" draft < /dev/null > out 2> err || code=$?
-    test "$code" = 1 || { echo "$command, $2: expected exit code 1, but got $code"; exit 1; }
+  count=$1
+  echo "Trying $2"
+  shift 2
+  for command in "$@"; do
+    expect_exit 1 timeout 2 "$PROGRAM" "$command" draft < /dev/null
     test ! -s out
-    test "$(wc -l < err)" = "$1"
-    test "$(grep -c 'contains itself, or nests too deeply' err)" = "$1"
+    test "$(wc -l < err)" = "$count"
+    test "$(grep -c 'contains itself, or nests too deeply' err)" = "$count"
   done
 }
 
 members() { seq "$1" | sed 's/.*/m&: boolean = false;/'; }
 
-# 2,000 interfaces under one root, ten levels deep, with 20,000 parameters that default to an R0.
+# A large family, with 20,000 parameters that default to an R0.
 interfaces() {
-  echo 'interface T0 {}'
-  seq 2000 | awk '{
-    print "interface T" $1 " : T" ($1 % 10 == 1 ? 0 : $1 - 1) " {"
-    for (at = 1; at <= 5; at++) {
-      print "f" at "(a: T0, o: R0 = {}); f" at "(a: string, o: R0 = {});"
-    }
-    print "}"
-  }'
+  large_family "$(seq 5 | sed 's/.*/f&(a: T0, o: R0 = {}); f&(a: string, o: R0 = {});/')"
 }
 
 for size in 30 250; do
   { echo "record R0 { $(members $size) fallback: R0 = {}; }"; interfaces; } > draft
-  expect_too_deep 20001 "an endless record with $size members"
+  expect_too_deep 20001 "an endless record with $size members" check steps run
 done
 
 {
   echo "record R0 { $(members 30) other: R1 = {}; } record R1 { $(members 30) other: R0 = {}; }"
   interfaces
 } > draft
-expect_too_deep 20002 'two records that have each other as defaults'
+expect_too_deep 20002 'two records that have each other as defaults' check steps run
 
 # The line ends, so only the first 200 records' own defaults are too deep.
 {
@@ -49,7 +43,7 @@ expect_too_deep 20002 'two records that have each other as defaults'
   echo 'record R1200 {}'
   interfaces
 } > draft
-expect_too_deep 20200 'a line of 1,200 records'
+expect_too_deep 20200 'a line of 1,200 records' check steps run
 
 {
   echo 'record R {'
@@ -58,12 +52,11 @@ expect_too_deep 20200 'a line of 1,200 records'
   seq 1000 | sed 's/.*/f&(o: R = {});/'
   echo '}'
 } > draft
-expect_too_deep 1001 'a draft of 30 KB'
+expect_too_deep 1001 'a draft of 30 KB' check steps run
 
 # The same holds however the defaults get too deep. Each record leads to the next by a member of one
 # form, which adds some levels. They make a loop or a line, and are written in either order. The
 # 10,000 parameters begin at each of the first 200 records.
-commands=check
 for form in '1 R@ = {}' '2 R@ | null = {}' '2 list<R@> = [{}, {}]' '1 Child@ = {}'; do
   levels=${form%% *}
   for shape in 'loop 1' 'loop 3' 'loop 1500' 'line 1300' 'line 5000'; do
@@ -86,7 +79,7 @@ for form in '1 R@ = {}' '2 R@ | null = {}' '2 list<R@> = [{}, {}]' '1 Child@ = {
         line*) fitting=$((1000 / levels)) ;;
       esac
 
-      expect_too_deep $((10000 + size - fitting)) "$form, $shape, $order"
+      expect_too_deep $((10000 + size - fitting)) "$form, $shape, $order" check
     done
   done
 done

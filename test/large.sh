@@ -1,6 +1,7 @@
 #!/bin/sh
 # Runs each command of the built program, $PROGRAM, on inputs far larger than any real draft.
 set -eu
+. "$(dirname "$0")/helpers.sh"
 
 # One operation with 10,000 overloads, which differ only in their second argument.
 overloads() {
@@ -20,9 +21,7 @@ seq 10000 | cmp - selected
 
 # Only the two overloads at fault are shown.
 overloads 'f(a: string, b: T9999);' > clashing
-code=0
-"$PROGRAM" check clashing 2> err || code=$?
-test "$code" = 1
+expect_exit 1 "$PROGRAM" check clashing
 test "$(grep -c ', line ' err)" = 2
 grep -qF 'overloads 9999 and 10001 both apply if argument 2 is an instance of T9999' err
 
@@ -33,16 +32,12 @@ grep -qF 'overloads 9999 and 10001 both apply if argument 2 is an instance of T9
   for first in $(seq 100); do seq 100 | sed "s/.*/f(a: T$first, b: T&);/"; done
   echo '}'
 } > grid
-code=0
-"$PROGRAM" check grid 2> err || code=$?
-test "$code" = 1
+expect_exit 1 "$PROGRAM" check grid
 test "$(grep ', line ' err | sort -u | wc -l)" = 10000
 
 # A list of a million items, which fails at the last.
 { echo 'I.f(1, new T1, ['; seq 999999 | sed 's/$/,/'; echo 'null])'; } > calls
-code=0
-"$PROGRAM" run many < calls > out || code=$?
-test "$code" = 3
+expect_exit 3 "$PROGRAM" run many < calls
 grep -qF 'TypeError: c[999999]: the value is null' out
 
 # Null picks the one record out of 10,001 overloads, and a million more nulls become records.
@@ -54,22 +49,15 @@ test "$(grep -oF '{n: 7}' out | wc -l)" = 1000001
 
 # A default that contains itself reaches the deepest recursion that there is.
 echo 'record R { next: R = {}; }' > endless
-code=0
-"$PROGRAM" check endless 2> err || code=$?
-test "$code" = 1
+expect_exit 1 "$PROGRAM" check endless
 grep -qF 'contains itself' err
 
-# 2,000 interfaces under one root, ten levels deep, each with ten overloads, five of which take the
-# root. Checking it and printing its steps may each take two seconds.
-seq 2000 | awk 'BEGIN { print "interface T0 {}"; split("string number boolean null list<T0>", type) }
-  {
-    print "interface T" $1 " : T" ($1 % 10 == 1 ? 0 : $1 - 1) " {"
-    for (at = 1; at <= 5; at++) {
-      print "f(a: T0, b: " type[at] ");"
-      print "f(a: T" $1 ", b: " type[at] ", c: null);"
-    }
-    print "}"
-  }' > family
+# Each interface of a large family has ten overloads, five of which take the root. Checking it and
+# printing its steps may each take two seconds.
+large_family "$(for type in string number boolean null 'list<T0>'; do
+  echo "f(a: T0, b: $type);"
+  echo "f(a: @, b: $type, c: null);"
+done)" > family
 timeout 2 "$PROGRAM" check family
 timeout 2 "$PROGRAM" steps family > out
 grep -qF '2002. The parent of T2000 is T1999.' out
@@ -88,7 +76,5 @@ grep -qF '(inherited from T0)' out
 grep -qF 'b = {m1: 1, m100000: 2}' out
 
 seq 100000 | awk '{ print "interface T" $1 " : T" $1 % 100000 + 1 " {}" }' > loop
-code=0
-"$PROGRAM" check loop 2> err || code=$?
-test "$code" = 1
+expect_exit 1 "$PROGRAM" check loop
 test "$(grep -c 'inherits from itself' err)" = 100000

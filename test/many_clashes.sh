@@ -1,10 +1,12 @@
 #!/bin/sh
 # $PROGRAM has five seconds to reject 10,000 overloads with thousands of clashes among them.
 set -eu
+. "$(dirname "$0")/helpers.sh"
 
-# Checks a draft of the overloads in the file `overloads`, and saves the report in the file $1. The
+# Expects a draft of the overloads in the file $1 to be rejected, and leaves the report in err. The
 # interfaces T1 to T5000 are each on one line, with the relatives that the family $2 gives them.
 reject() {
+  echo "Trying $1 with $2"
   {
     echo 'interface T0 {} interface A0 {}'
     seq 5000 | awk -v family="$2" '{
@@ -17,44 +19,40 @@ reject() {
       print line
     }'
     echo 'interface I {'
-    cat overloads
+    cat "$1"
     echo '}'
   } > draft
-  code=0
-  timeout 5 "$PROGRAM" check draft 2> "$1" || code=$?
-  test "$code" = 1 || { echo "$order, $2: expected exit code 1, but got $code"; exit 1; }
+  expect_exit 1 timeout 5 "$PROGRAM" check draft
 }
 
-expect_clashes() { test "$(grep -c 'no position tells' "$1")" = "$2"; }
+expect_clashes() { test "$(grep -c 'no position tells' err)" = "$1"; }
 
 seq 5000 | sed 's/.*/f(a: T&, b: string);/' > firsts
 seq 5000 | sed 's/.*/f(a: T0, b: T&);/' > seconds
-in_blocks() { cat firsts seconds; }
-alternating() { paste -d '\n' firsts seconds; }
-backwards() { in_blocks | tac; }
+cat firsts seconds > in_blocks
+paste -d '\n' firsts seconds > alternating
+tac in_blocks > backwards
 
 # Relatives that no overload names change nothing in the report.
-for order in in_blocks alternating backwards; do
-  $order > overloads
-  reject expected childless
-  expect_clashes expected 4999
+for overloads in in_blocks alternating backwards; do
+  reject $overloads childless
+  expect_clashes 4999
+  mv err expected
   for family in one_child every_other long_line; do
-    reject report $family
-    cmp expected report
+    reject $overloads $family
+    cmp expected err
   done
 done
 
 # Nor does it take longer if the overloads name those relatives. Here 2,500 children each clash with
 # their parents, ahead of the rest.
-order='children first'
-{ seq 2500 | sed 's/.*/f(a: C&, b: string);/'; cat firsts; head -n 2500 seconds; } > overloads
-reject report one_child
-expect_clashes report 4999
+{ seq 2500 | sed 's/.*/f(a: C&, b: string);/'; cat firsts; head -n 2500 seconds; } > children_first
+reject children_first one_child
+expect_clashes 4999
 
 # Here the first overload takes an ancestor of them all.
-order='root first'
-{ echo 'f(a: A0, b: A0);'; in_blocks; } > overloads
+{ echo 'f(a: A0, b: A0);'; cat in_blocks; } > root_first
 for family in one_root long_line; do
-  reject report $family
-  expect_clashes report 9999
+  reject root_first $family
+  expect_clashes 9999
 done
