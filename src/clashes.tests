@@ -18,6 +18,16 @@ test "clashing overloads are rejected with 1, and shown" with scenarios {
   expect_rejection("interface I \{\n  f(a: integer);\n  f(b: number | null);\n}", stderr)
 }
 
+test "overloads that need no arguments clash, whatever their types" with scenarios {
+  stderr = """
+    draft:3:3: no position tells these overloads of I.f apart in a call with 0 arguments
+      overload 1, line 2: f(a?: string)
+      overload 2, line 3: f(a: number = 1)
+
+    """
+  expect_rejection("interface I \{\n  f(a?: string);\n  f(a: number = 1);\n}\n", stderr)
+}
+
 test "operations only clash with others of the same name and interface" {
   expect complaints(`interface A { f(); g(); } interface B { f(); }`) == []
 }

@@ -4,8 +4,10 @@ import server/scenarios
 import ./families { nodes }
 import ./generate { complaints }
 import ./ladders { Link, ladder }
-import ./main { expect_rejection, expect_trace }
+import ./main { expect_bad_call, expect_rejection, expect_trace }
 import ./parse
+
+const depth_fault = "contains itself, or nests too deeply, once its own defaults are filled in"
 
 // Returns the offsets of the defaults that are reported.
 fn reported(text: Str) -> List<Size> {
@@ -72,9 +74,8 @@ test "the checks on defaults count inherited members" {
   expect complaints(records + `interface I { f(b: B = {a: null}); }`) == []
   expect complaints(records + `interface I { f(b: B = {}); }`)
     == ["the default for b doesn't convert to B at b.a: a required value is missing"]
-  expect complaints(`record A { next: B = {}; } record B : A {}`) == [
-    "the default for next contains itself, or nests too deeply, once its own defaults are filled in",
-  ]
+  expect complaints(`record A { next: B = {}; } record B : A {}`)
+    == ["the default for next {depth_fault}"]
 }
 
 test "a wrong default is reported only where it's declared" {
@@ -164,16 +165,13 @@ test "a default of null for its own record is wrong, and not endless" {
 
 test "a default that contains itself is rejected" {
   expect complaints(each(`record R { a: R = {}; }`, `record R { a: list<R | null> = [{}, {}]; }`))
-    == [
-      "the default for a contains itself, or nests too deeply, once its own defaults are filled in",
-    ]
+    == ["the default for a {depth_fault}"]
 }
 
 test "each default on a loop is rejected, and so is one that uses them" {
   draft = `record A { b: B = {}; } record B { a: list<A> | string = [{}]; }`
     + `interface I { f(a: A = {}); }`
-  fault = "contains itself, or nests too deeply, once its own defaults are filled in"
-  expect complaints(draft) == ["b", "a", "a"].map(name => "the default for {name} {fault}")
+  expect complaints(draft) == ["b", "a", "a"].map(name => "the default for {name} {depth_fault}")
 }
 
 test "a default of its own record has an end if it gives that member a value" with scenarios {
@@ -192,6 +190,25 @@ test "a default of its own record has an end if it gives that member a value" wi
 
     """
   expect_trace(draft, "I.f()\n", stdout)
+}
+
+test "defaults may fill in 1,000 levels, and no more, in a draft or a call" with scenarios {
+  records = ladder([:plain], 1000).join("\n") + "\n"
+  expect complaints(records + `interface I { f(top: D1 = {}); }`) == []
+  expect_rejection(
+    records + `interface I { f(top: D0 = {}); }`,
+    "draft:1002:17: the default for top {depth_fault}\n",
+  )
+  expect_bad_call(
+    records + `interface I { f(top: D0); }`,
+    `I.f({})`,
+    "<stdin>:1:1: an argument nests too deeply once its defaults are filled in\n",
+  )
+}
+
+test "the deepest default that can be written is accepted" {
+  default = "\{a: ".repeat(100) + "null" + "}".repeat(100)
+  expect complaints("record R \{ a: R | null; } record S \{ r: R | null = {default}; }") == []
 }
 
 test "a default is too deep exactly when its conversion would be" {
@@ -261,10 +278,11 @@ test "a default that goes too deep is reported, and one that fits isn't, whateve
   }
 
   if is_reversed { parts.reverse() }
-  fault = "contains itself, or nests too deeply, once its own defaults are filled in"
   var expected = List<(Int, Text)>()
   for line, (_, too_deep) in parts {
-    for name in too_deep { expected.push((line + 1, "the default for {name} {fault}")) }
+    for name in too_deep {
+      expected.push((line + 1, "the default for {name} {depth_fault}"))
+    }
   }
 
   text = parts.map(part => part.0).join("\n")

@@ -4,7 +4,7 @@ import scan
 import server/scenarios
 import ./drafts { SmallOverload, SmallType, SmallValue }
 import ./generate { complaints }
-import ./main { expect_rejection, expect_steps, expect_trace }
+import ./main { expect_bad_call, expect_rejection, expect_steps, expect_trace }
 import ./samples
 
 // Which parents a draft may have.
@@ -341,6 +341,11 @@ test "a call goes to the nearest interface that declares its name, and to no fur
       expect (report.refused == 0) == (count == nearest)
     }
   }
+}
+
+test "a parent doesn't have its child's operations" with scenarios {
+  draft = `interface A { f(); } interface B : A { g(); }`
+  expect_bad_call(draft, "B.f()\nA.g()\n", "<stdin>:2:1: the draft has no operation A.g\n")
 }
 
 test "an operation's problems are reported only for the interface that declares it" {

@@ -37,6 +37,13 @@ pub fn expect_trace(draft: Str, calls: Str, stdout: Str, exit_code: Int = 0) {
   })
 }
 
+// Expects `run` to give up on the calls with exactly this message, and no results.
+pub fn expect_bad_call(draft: Str, calls: Str, stderr: Str) {
+  with_draft(draft, () => {
+    expect run_command("run draft", input: calls) == CommandResult { exit_code: 2, stderr }
+  })
+}
+
 // Expects `steps` to print exactly these sections, after those that every draft gets.
 pub fn expect_steps(draft: Str, sections: Str) {
   with_draft(draft, () => {
@@ -151,6 +158,20 @@ test "a reader that goes away ends the tool with 141" with scenarios {
 test "a comment ends at a line that ends in CR alone" with scenarios {
   with_draft("// A draft.\rinterface I \{ f(); f(); }\r", () => {
     expect run_command("check draft").exit_code == 1
+  })
+}
+
+test "a draft and a file of calls may each mix their line ends" with scenarios {
+  stdout = """
+    I.f(new Z)
+      1.    count is 1
+      2.    select overload 1, f(a: I)
+      4.1.  TypeError: a: the value is an instance of Z (step 1 of converting to I)
+
+    """
+  with_draft("\u{feff}// A draft.\rinterface I \{\r\n  f(a: I);\r}\r", () => {
+    write_file("calls", "\u{feff}// One call.\rI.f(new Z);\r\n")
+    expect run_command("run draft calls") == CommandResult { exit_code: 3, stdout }
   })
 }
 

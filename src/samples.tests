@@ -1,7 +1,94 @@
 import tasks
+import server/scenarios
 import ./drafts { SmallOverload, SmallType, SmallValue }
 import ./generate
 import ./ladders { ladder }
+import ./main { expect_bad_call, expect_trace }
+
+test "a trace shows each argument as converted, missing or defaulted" with scenarios {
+  draft = """
+    interface I \{
+      f(a: list<number>, b: boolean);
+      f(a?: string, b?: number = 5);
+    }
+    """
+  calls = """
+    I.f(undefined, "2")
+    I.f(true, 0)
+    I.f(undefined, undefined)
+    """
+  stdout = """
+    I.f(undefined, "2")
+      1.    count is 2
+      4.2.  select overload 2, f(a?: string, b: number = 5)
+      7.1.  a is missing
+      7.2.  b = 2
+      7.3.  call overload 2
+
+    I.f(true, 0)
+      1.    count is 2
+      4.3.  select overload 2, f(a?: string, b: number = 5)
+      7.1.  a = "true"
+      7.2.  b = 0
+      7.3.  call overload 2
+
+    I.f(undefined, undefined)
+      1.    count is 0
+      2.    select overload 2, f(a?: string, b: number = 5)
+      7.1.  a is missing
+      7.2.  b = 5 (default)
+      7.3.  call overload 2
+
+    """
+  expect_trace(draft, calls, stdout)
+}
+
+test "a trace ends at the first argument that's refused, and says why" with scenarios {
+  draft = """
+    enum Rule \{ "even", "1" }
+    interface I \{
+      f(r: Rule, n: integer);
+    }
+    """
+  calls = """
+    I.f(1, "-2.9")
+    I.f("Even", [])
+    I.f("even", 9007199254740992)
+    I.f(undefined, 1)
+    """
+  stdout = """
+    I.f(1, "-2.9")
+      1.    count is 2
+      2.    select overload 1, f(r: Rule, n: integer)
+      4.1.  r = "1"
+      4.2.  n = -2
+      4.3.  call overload 1
+
+    I.f("Even", [])
+      1.    count is 2
+      2.    select overload 1, f(r: Rule, n: integer)
+      4.1.  TypeError: r: "Even" isn't one of the allowed strings (step 4 of converting to Rule)
+
+    I.f("even", 9007199254740992)
+      1.    count is 2
+      2.    select overload 1, f(r: Rule, n: integer)
+      4.1.  r = "even"
+      4.2.  TypeError: n: 9007199254740992 is out of range (step 5 of converting to integer)
+
+    I.f(undefined, 1)
+      1.    count is 2
+      2.    select overload 1, f(r: Rule, n: integer)
+      4.1.  TypeError: r: a required value is missing
+
+    """
+  expect_trace(draft, calls, stdout, exit_code: 3)
+}
+
+test "the first call that can't be read or run is the one reported" with scenarios {
+  draft = `interface I { f(); }`
+  expect_bad_call(draft, "I.g() I.f(", "<stdin>:1:1: the draft has no operation I.g\n")
+  expect_bad_call(draft, "I.f(;) I.g()", "<stdin>:1:5: expected a value\n")
+}
 
 test "a call that fits an overload is made to it" (generated: List<SmallOverload>) {
   overloads = drafts.without_clashes(generated)
