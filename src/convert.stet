@@ -12,7 +12,8 @@ pub data StepNumber { type: Text, number: Int }
 // The value of a parameter or a member, and where it comes from.
 pub type Slot = passed(Value) | defaulted(Value) | left_missing
 
-// Values nest less deeply than this, but a default that contains itself has no end.
+// Conversion is recursive, so this keeps it within the stack. A value as it's written never goes
+// this deep, but it can once a long line of defaults is filled in.
 pub const depth_limit = 1000
 
 // The claims below are stated in these terms. Those about a parameter or a member take what was
@@ -211,6 +212,8 @@ spec fn parts_due(step: Step, value: Value) -> Int {
   }
 }
 
+// Each item, member or union's route that's converted here is one level deeper. `depth.visit`
+// counts the same levels without converting, so a step that converts a part needs a case there too.
 fn execute(conversions: Conversions, step: Step, take value: Value, depth: Size) -> Value {
   claim if succeeds { converted_at(depth) == parts_due(step, value) }
   claim if succeeds and step is :convert_items(type) and value is :list(items) {

@@ -28,16 +28,17 @@ fn fault_in_default(
   edit measured: Measured,
 ) -> Text? {
   type = field.type.spelling()
-  converted = {
-    if depth.is_too_deep(conversions, edit measured, type, default) { fail TooDeep {} }
-    convert.convert(unfilled, type, default)
-  } catch failure {
-    return match failure {
+  if depth.is_too_deep(conversions, edit measured, type, default) {
+    return "contains itself, or nests too deeply, once its own defaults are filled in"
+  }
+
+  converted = convert.convert(unfilled, type, default) catch failure {
+    match failure {
       convert.Refusal(refusal) => {
         place = if refusal.path.is_empty() { "" } else { " at {field.name}{refusal.path}" }
-        "doesn't convert to {type}{place}: {refusal.reason}"
+        return "doesn't convert to {type}{place}: {refusal.reason}"
       }
-      TooDeep(_) => "contains itself, or nests too deeply, once its own defaults are filled in"
+      TooDeep(_) => panic("only a value with defaults filled in can reach the limit")
     }
   }
 

@@ -17,40 +17,56 @@ type Part { type: Str, value: read Value, default_for: Str? = none }
 // A part that's being measured. `below` is the most levels that any of its own has taken so far.
 type Visit { part: Part, waiting: List<Part>, below: Size = 0 }
 
-// A line of defaults may be far longer than the limit, so this keeps its own stack.
 pub fn is_too_deep(
   conversions: Conversions,
   edit measured: Measured,
   type: Str,
   value: Value,
 ) -> Bool {
+  // A line of defaults may be far longer than the limit, so this keeps its own stack. `outer` has
+  // the visits that the current one is inside.
   var outer = List<Visit>(), current = visit(conversions, Part { type, value })
   loop {
-    if current.below < convert.depth_limit and current.waiting.pop() is some(part) {
-      if part.default_for is some(member) {
-        key: (Text, Text) = (current.part.type, member)
-        if measured.get(key) is some(levels) {
-          current.below = max(current.below, levels)
-          continue
-        }
-
-        // Whatever meets this default again before it's finished is on a loop with it.
-        measured[key] = endless
-      }
-
-      outer.push(replace(edit current, visit(conversions, part)))
-    } else {
-      levels = current.below + 1
-      default_for = current.part.default_for
-      current = outer.pop() else return levels > convert.depth_limit
-      current.below = max(current.below, levels)
-      if default_for is some(member) { measured[(current.part.type, member)] = levels }
+    while current.begin_part(edit measured) is some(part) {
+      outer.push(current)
+      current = visit(conversions, part)
     }
+
+    var enclosing = outer.pop() else return current.levels() > convert.depth_limit
+    enclosing.finish_part(current, edit measured)
+    current = enclosing
   }
 }
 
-// Finds the parts that are converted one level down. A value that doesn't fit its type is taken to
-// have none. So is null in a record's place, since a default that has it is rejected as changed.
+fn Visit.levels(self) -> Size { @below + 1 }
+
+// Returns the next part that has to be measured, having counted any defaults before it that are
+// measured already. Returns none if there's no such part, or this one is too deep whatever follows.
+fn Visit.begin_part(edit self, edit measured: Measured) -> Part? {
+  while @below < convert.depth_limit and @waiting.pop() is some(part) {
+    member = part.default_for else return part
+    key: (Text, Text) = (@part.type, member)
+    levels = measured.get(key) else {
+      // Whatever meets this default again before it's finished is on a loop with it.
+      measured[key] = endless
+      return part
+    }
+
+    @below = max(@below, levels)
+  }
+
+  none
+}
+
+// Counts one of this visit's parts, and remembers its levels if it's a member's default.
+fn Visit.finish_part(edit self, inner: Visit, edit measured: Measured) {
+  @below = max(@below, inner.levels())
+  if inner.part.default_for is some(member) { measured[(@part.type, member)] = inner.levels() }
+}
+
+// Finds the parts that `convert.execute` converts one level down, so the two have to change
+// together. A value that doesn't fit its type is taken to have none. So is null in a record's
+// place, since a default that has it is rejected as changed.
 fn visit(conversions: Conversions, take part: Part) -> Visit {
   var waiting = List<Part>()
   for step in conversions.steps.get(part.type) else panic("every type in the draft has its steps") {

@@ -47,7 +47,7 @@ grep -qF 'TypeError: c[999999]: the value is null' out
 grep -qF '3.10002. select overload 10001,' out
 test "$(grep -oF '{n: 7}' out | wc -l)" = 1000001
 
-# A default that contains itself reaches the deepest recursion that there is.
+# A default that contains itself is rejected, and isn't followed without end.
 echo 'record R { next: R = {}; }' > endless
 expect_exit 1 "$PROGRAM" check endless
 grep -qF 'contains itself' err
