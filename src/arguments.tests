@@ -2,7 +2,7 @@ import ./generate
 
 fn converted(parameters: Str, arguments: [Value]) -> Converted {
   generated = generate.generate("record R \{ n: number = 1; } interface I \{ f({parameters}); }")
-  operation = generated.operations.get("I.f") else panic("f was declared")
+  operation = generated.find("I", "f")?.operation else panic("f was declared")
   convert_all(generated.conversions, operation.bodies[0].bindings, arguments)
 }
 

@@ -37,7 +37,7 @@ pub fn generate(text: Str) -> Program {
 
     :interface(declared) = definition else continue
     for operation, overloads in declared {
-      name = "{interface}.{operation}"
+      name = program.full_name(interface, operation)
       shapes = overloads.map(overload => shape_of(overload, draft, conversions.interfaces))
       plan = dispatch.plan(shapes)
       problems.append(clashes.problems(name, overloads, shapes, plan.clashes, lines))

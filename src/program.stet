@@ -3,17 +3,25 @@
 import ./conversion { Binding, Conversions }
 import ./dispatch { Branch }
 
-// Operations are keyed by names such as "Canvas.fill", under just the interface that declares them.
+// Operations are keyed by their `full_name`, under just the interface that declares them.
 pub data Program { operations: Map<Text, Operation>, conversions: Conversions }
 
-// Returns the nearest of an interface and its ancestors that declares an operation of this name.
-pub fn Program.declarer(self, interface: Str, operation: Str) -> Text? {
-  var name: Text = interface
-  while not @operations.has("{name}.{operation}") {
-    name = try @conversions.interfaces.parents.get(name)
-  }
+// How an operation is named, as in "Canvas.fill".
+pub fn full_name(interface: Str, name: Str) -> Text { "{interface}.{name}" }
 
-  name
+// An operation, and the interface that declares it.
+pub data Found { operation: read Operation, declarer: Str }
+
+// Looks in the interface, and then in each of its ancestors, from the nearest.
+pub fn Program.find(self, interface: Str, name: Str) -> Found? {
+  var declarer = interface
+  loop {
+    if @operations.get(full_name(declarer, name)) is some(operation) {
+      return Found { operation, declarer }
+    }
+
+    declarer = try @conversions.interfaces.parents.get(declarer)
+  }
 }
 
 // Its steps count the arguments, try each branch, refuse any other count, and end with a body for

@@ -8,7 +8,8 @@ import ./program { Operation, Program }
 import ./tokens
 import ./value { Value }
 
-data Call { interface: Text, operation: Text, arguments: List<Value> }
+// `offset` is where the call starts in the text.
+data Call { interface: Text, operation: Text, arguments: List<Value>, offset: Size }
 
 // `text` has a paragraph for each call, and `refused` counts those that ended in a TypeError.
 pub data Report { text: Text, refused: Size }
@@ -16,39 +17,54 @@ pub data Report { text: Text, refused: Size }
 // The steps that acted on one call, each as its number and what it did.
 data Trace { lines: List<(Text, Text)> = [], is_refused: Bool = false }
 
+// Why a call has no trace.
+type Unrunnable { reason: Text }
+
 // Fails with a scan.ParseError at the first call that can't be read or run.
 pub fn run(generated: Program, text: Str) -> Report {
   var input = tokens.scanner(text), report = Report { text: "", refused: 0 }
   while input.skip_to_token() is not none {
-    start = input.offset()
     call = read_call(edit input)
-    name = "{call.interface}.{call.operation}"
-    declarer = generated.declarer(call.interface, call.operation)
-      else fail input.error_at(start, "the draft has no operation {name}")
-    operation =
-      generated.operations.get("{declarer}.{call.operation}") else panic("it was just found")
-    taken = follow(generated, operation, call.arguments) catch TooDeep(_) {
-      fail input.error_at(start, "an argument nests too deeply once its defaults are filled in")
+    (declarer, taken) = run_call(generated, call) catch Unrunnable(e) {
+      fail input.error_at(call.offset, e.reason)
     }
 
-    if not report.text.is_empty() { report.text.add("\n") }
-    origin = if declarer == call.interface { "" } else { " (inherited from {declarer})" }
-    report.text.add("{name}({value.literals(call.arguments)}){origin}\n")
-    for (step, action) in taken.lines { report.text.add("  {"{step}.".pad_end(5)} {action}\n") }
-    if taken.is_refused { report.refused += 1 }
+    report.add(call, declarer, taken)
   }
 
   report
 }
 
 fn read_call(edit input: Scanner) -> Call {
+  offset = input.offset()
   interface = tokens.read_name(edit input, "a call, such as Canvas.fill()")
   input.expect_token(".")
   operation = tokens.read_name(edit input, "an operation's name")
   input.expect_token("(")
-  call = Call { interface, operation, arguments: value.read_until(edit input, ")") }
+  call = Call { interface, operation, arguments: value.read_until(edit input, ")"), offset }
   _ = input.eat_token(";")
   call
+}
+
+fn Call.name(self) -> Text { program.full_name(@interface, @operation) }
+
+// Returns the interface whose steps were followed, and what they did.
+fn run_call(generated: Program, call: Call) -> (Str, Trace) {
+  found = generated.find(call.interface, call.operation)
+    else fail Unrunnable { reason: "the draft has no operation {call.name()}" }
+  taken = follow(generated, found.operation, call.arguments) catch TooDeep(_) {
+    fail Unrunnable { reason: "an argument nests too deeply once its defaults are filled in" }
+  }
+
+  (found.declarer, taken)
+}
+
+fn Report.add(edit self, call: Call, declarer: Str, taken: Trace) {
+  if not @text.is_empty() { @text.add("\n") }
+  origin = if declarer == call.interface { "" } else { " (inherited from {declarer})" }
+  @text.add("{call.name()}({value.literals(call.arguments)}){origin}\n")
+  for (step, action) in taken.lines { @text.add("  {"{step}.".pad_end(5)} {action}\n") }
+  if taken.is_refused { @refused += 1 }
 }
 
 fn Trace.add(edit self, step: Str, action: Str) { @lines.push((step, action)) }
