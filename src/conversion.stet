@@ -79,14 +79,24 @@ fn steps_for(type: Type, draft: Draft, interfaces: Hierarchy) -> List<Step> {
     :union(members) => union_steps(members, draft, interfaces)
     :named(name) => match draft.definition(name) {
       :enumeration(words) => steps_for(:string, draft, interfaces) + [:expect_word(words)]
-      :record(_) => [
-        :expect_kind([:record, :null]),
-        :null_to_record,
-        :convert_members(draft.members_of(name).map(binding_for)),
-      ]
+      :record(_) => record_steps(draft.members_of(name).map(binding_for))
       :interface(_) => [:expect_kind([:object(interfaces.place(name))])]
     }
   }
+}
+
+// The last of these steps, if they're a record's. What `convert.convert_value` claims about records
+// covers only steps in this order.
+pub spec fn members_step_in(steps: [Step]) -> Step? {
+  [:expect_kind(kinds), :null_to_record, last] = steps else return none
+  if kinds == [:record, :null] and last is :convert_members(_) { last } else { none }
+}
+
+fn record_steps(take members: List<Binding>) -> List<Step> {
+  // Without this, a change to the steps would leave those claims true, but about no record.
+  claim members_step_in(result) is some(:convert_members(bindings)) and identical(bindings, members)
+
+  [:expect_kind([:record, :null]), :null_to_record, :convert_members(members)]
 }
 
 fn union_steps(members: [Type], draft: Draft, interfaces: Hierarchy) -> List<Step> {

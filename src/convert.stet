@@ -61,8 +61,7 @@ spec fn stays_within(depth: Size) -> Bool {
 
 // The step that converts the members, if this type has a record's steps.
 spec fn members_step(conversions: Conversions, type: Str) -> Step? {
-  [:expect_kind(kinds), :null_to_record, last] = try conversions.steps.get(type) else return none
-  if kinds == [:record, :null] and last is :convert_members(_) { last } else { none }
+  conversion.members_step_in(try conversions.steps.get(type))
 }
 
 spec fn or_empty(value: Value) -> Value {
@@ -99,7 +98,8 @@ fn convert_value(conversions: Conversions, type: Str, take value: Value, depth: 
       and comes_from(all, all.size, value, result, depth + 1)
   }
 
-  // A record's outcome is that of converting the value's members, of which null has none.
+  // A record's outcome is that of converting the value's members, of which null has none. That's
+  // the last of `conversion.record_steps`.
   spec reaches_members = depth < depth_limit and (old value) is :record(_) | :null
   claim if reaches_members and members_step(conversions, type) is some(last) {
     if succeeds {
@@ -107,7 +107,9 @@ fn convert_value(conversions: Conversions, type: Str, take value: Value, depth: 
         and identical(result, output)
     } else if fails Refusal(refusal) {
       execute(conversions, last, or_empty(value), depth + 1) fails Refusal(cause)
-        and refusal == Refusal { ..cause, step: cause.step else StepNumber { type, number: 3 } }
+        and conversions.steps.get(type) is some(all)
+        and refusal
+          == Refusal { ..cause, step: cause.step else StepNumber { type, number: all.size } }
     } else {
       execute(conversions, last, or_empty(value), depth + 1) fails TooDeep(_)
     }
@@ -126,10 +128,12 @@ fn convert_value(conversions: Conversions, type: Str, take value: Value, depth: 
   for index, step in steps {
     invariant executed_at(depth + 1) == index
     invariant comes_from(steps, index, first, current, depth + 1)
+
+    // What a record's value has become depends on which of its steps is next, if any.
     invariant if reaches_members and members_step(conversions, type) is some(last) {
-      match index {
-        0 | 1 => identical(current, first)
-        2 => identical(current, or_empty(first))
+      match steps.get(index) {
+        some(:expect_kind(_) | :null_to_record) => identical(current, first)
+        some(:convert_members(_)) => identical(current, or_empty(first))
         else => execute(conversions, last, or_empty(first), depth + 1) returns output
           and identical(current, output)
       }
