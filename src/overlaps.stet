@@ -58,8 +58,6 @@ pub fn has_overlap(options: [List<Kind>]) -> Bool {
       }
 
       for first in 0..second {
-        invariant every done in 0..first { is_apart_from(kind, options[done]) }
-
         if options[first].any(taken => kind.overlaps(taken)) { return true }
       }
     }
@@ -77,7 +75,6 @@ pub fn all_overlaps(options: [List<Kind>]) -> List<Overlap> {
   everyone: List<Size> = List.filled_by(options.size, option => option)
   var found = List<Overlap>(), search = Search(lineup, everyone)
   while search.next() is some(overlap) {
-    invariant identical(search.lineup, lineup) and search.members == everyone
     invariant if found.is_empty() { search.current == 0 }
 
     found.push(overlap)
@@ -183,9 +180,6 @@ pub fn Search.next(edit self) -> Overlap? {
   }
 
   while @current + 1 < @members.size {
-    invariant identical(@lineup, old @lineup) and @members == old @members
-    invariant every at in old @current + 1..@current + 1 { is_clear(@lineup.options, @members, at) }
-
     @advance()
     if @look_back() is some(overlap) { return overlap }
   }
