@@ -1,26 +1,63 @@
 # overloads
 
-Turns a draft interface's overloaded operations into numbered steps for choosing an overload and
-converting its arguments, and runs those steps on sample calls.
+This command is for editors in a web standards group. An editor describes an interface in a *draft*,
+where one operation may have several *overloads*, each with its own parameters. Callers pass untyped
+values, so the standard has to say exactly which overload a call goes to, and how its arguments are
+converted. `overloads` writes those instructions as numbered steps in English. It rejects a draft
+whose overloads can't be told apart, and it can run the steps on sample calls.
 
-    stet build -o tmp/overloads
+## An example
 
-    tmp/overloads check examples/canvas.draft    # reports problems, such as clashing overloads
-    tmp/overloads steps examples/canvas.draft    # prints the steps, as in examples/canvas.steps
-    tmp/overloads run examples/canvas.draft examples/canvas.calls
+Build the command, and write a draft with two overloads:
 
-With no file of calls, `run` reads standard input. It shows each step that acted, by its number:
+    $ stet build -o tmp/overloads
+    $ cat > tmp/view.draft <<'END'
+    record Options { top: number = 0; smooth: boolean = false; }
+    interface View {
+      scroll(top: number);
+      scroll(options: Options);
+    }
+    END
 
-    $ echo 'Canvas.fill(new Path)' | tmp/overloads run examples/canvas.draft
-    Canvas.fill(new Path)
+`steps` prints the steps for the whole draft. These are the ones for the operation:
+
+    $ tmp/overloads steps tmp/view.draft | grep -A 14 'To call View.scroll'
+    To call View.scroll:
+      1. Let count be the number of arguments, ignoring missing ones at the end.
+      2. If count is 1, look at argument 1:
+        2.1. If it is a number, select overload 1 and go to step 4.
+        2.2. If it is a record, select overload 2 and go to step 5.
+        2.3. If it is a string or a boolean, select overload 1 and go to step 4.
+        2.4. If it is null, select overload 2 and go to step 5.
+        2.5. Otherwise, throw a TypeError.
+      3. Otherwise, throw a TypeError.
+      4. For overload 1, scroll(top: number):
+        4.1. If argument 1 is missing, throw a TypeError. Otherwise, let `top` be argument 1 converted to number.
+        4.2. Call overload 1 with (`top`), and stop.
+      5. For overload 2, scroll(options: Options):
+        5.1. If argument 1 is missing, throw a TypeError. Otherwise, let `options` be argument 1 converted to Options.
+        5.2. Call overload 2 with (`options`), and stop.
+
+Before them come the rules on missing values and numbers, and after them the steps for converting to
+each type. `run` follows the same steps for a sample call, and shows each one that acted:
+
+    $ echo 'View.scroll({top: "40"})' | tmp/overloads run tmp/view.draft
+    View.scroll({top: "40"})
       1.    count is 1
-      3.2.  select overload 2, fill(path: Path, rule: FillRule = "nonzero")
-      7.1.  path = new Path
-      7.2.  rule = "nonzero" (default)
-      7.3.  call overload 2
+      2.2.  select overload 2, scroll(options: Options)
+      5.1.  options = {top: 40, smooth: false}
+      5.2.  call overload 2
 
-It exits with 1 if the draft is rejected, 2 if the command line, a file or a call can't be used, and
-3 if a sample call ended in a TypeError.
+The folder examples/ has a larger draft, with all of its steps and some sample calls.
+
+## Commands
+
+- `overloads steps DRAFT` prints the steps.
+- `overloads check DRAFT` only reports the draft's problems, and prints nothing if it has none.
+- `overloads run DRAFT [CALLS]` runs the calls in a file, or else those on standard input.
+
+The command exits with 1 if the draft is rejected, 2 if the command line, a file or a call can't be
+used, and 3 if a sample call ended in a TypeError.
 
 ## Drafts
 
@@ -51,13 +88,13 @@ Required parameters come first. There are no return types or variadic parameters
 
 Values are written `undefined`, `null`, `true`, `-1.5`, `"text"`, `[1, 2]`, `{width: 2}` and
 `new Path`. A value is *missing* if it's left out or is `undefined`. Numbers are 64-bit floats, so a
-decimal is rounded as it's read, and they become strings as in JavaScript. The printed steps begin
-with the exact rules.
+decimal is rounded without warning as it's read, even in a default. They become strings as in
+JavaScript. The printed steps begin with the exact rules.
 
-`null` isn't missing. Where a record is asked for, it's taken as `{}`, so it gets the members'
-defaults and not the parameter's. A union with a record does that too, unless it also has `null` as
-a member: `Pen | null` leaves `null` as it is. A default has to be written as it's meant, so
-`pen: Pen = null` rejects the draft.
+`null` isn't missing, and converts only to the type `null` or to a record. Wherever a record is
+asked for, it's taken as `{}`, so it gets the members' defaults and not the parameter's. A union
+with a record does that too, unless it also has `null` as a member: `Pen | null` leaves `null` as it
+is. A default has to be written as it's meant, so `pen: Pen = null` rejects the draft.
 
 ## Inheritance
 
@@ -80,7 +117,7 @@ one's ancestors.
 ## How an overload is chosen
 
 1. The candidates are the overloads that take the call's number of arguments, not counting missing
-   ones at the end.
+   ones at the end. If there are none, the call is refused. A sole candidate gets the call.
 2. If there are several, the leftmost position where no value's kind fits two of them decides. An
    optional parameter also takes a missing value, unless it's the last one counted. If there's no
    such position, the draft is rejected:
@@ -94,83 +131,50 @@ one's ancestors.
 
 3. The call goes to the candidate that takes that argument's kind. A boolean, number or string that
    none takes goes to the one that takes a string, or else a number, or else a boolean. If none takes
-   `null`, it goes to the one that takes a record.
+   `null`, it goes to the one that takes a record. Any other call is refused.
 4. The choice is final. If a conversion then fails, no other overload is tried.
 
 ## What's proved and what's tested
 
-The proofs are about what the program works out from a draft that it has read. Reading drafts and
-calls is only tested, and so is everything that's printed. No proof rules out a crash or a hang.
+`stet prove` checks the proofs, and `stet test --scripts` runs the tests. The proofs start from a
+draft that has been read, and none rules out a crash or a hang. These things are proved:
 
-Proved about choosing, given the kinds that each parameter takes and each argument has, and which
-interfaces descend from which (src/dispatch.stet, src/choice.stet, src/value.stet):
-- A clash is found for an argument count exactly when it has two or more candidates and no position
-  tells them all apart. A draft in which one is found is rejected (src/generate.stet).
-- No value fits two candidates at the deciding position. An overlap is found among a union's members
-  exactly when some value fits two of them.
-- If there's no clash, a call whose arguments are of the kinds that an overload takes, or are
-  instances of their descendants, selects that overload. No call selects an overload that can't take
-  that many arguments.
-- A count's only candidate gets every call. Among several, the leftmost separating position decides:
-  the call goes to the candidate that takes that argument's kind. A primitive that none takes goes
-  to the one that takes a string, or else a number, or else a boolean. If none takes `null`, it goes
-  to the one that takes a record. Any other call is refused.
+- **Clashes.** A clash is found exactly when an argument count has several candidates and no
+  position tells them all apart, and then the draft is rejected. A union's members are found to
+  overlap exactly when some value fits two of them.
+- **Choosing.** A call is sent as rules 1 to 3 above say. If there's no clash, a call whose
+  arguments are of the kinds that an overload takes goes to that overload.
+- **Reports.** Each group of overloads that's found really clashes, for the reasons given. The
+  groups have at least two overloads of every clash, and taking out the last of each leaves none.
+- **Arguments.** They're converted only for the chosen overload, once each and from left to right,
+  stopping at the first failure. A default is used exactly when the value is missing.
+- **Values.** A value that converts has been through its type's steps once each, in order. Its items
+  or members have been converted once each, in order. `null` converts to a record just as `{}` does.
 
-Proved about clash reports, each of which lists a group of overloads (src/groups.stet):
-- Each group really clashes, and its reason for each position is true.
-- Whenever some overloads clash, at least two of them are listed, though maybe in different groups.
-- Taking out the last overload of each group leaves no clash.
+Everything else is only tested, much of it against separate models on generated drafts:
 
-Proved about converting, given the steps for each type (src/arguments.stet, src/convert.stet,
-src/samples.stet):
-- A call's arguments are converted only for the overload that was selected, once each, from left to
-  right, stopping at the first failure and no sooner.
-- Each parameter gets its own argument converted to its own type. It gets its default, converted
-  likewise, exactly when the argument is missing and it has one.
-- If any part of an argument fails to convert, so does the argument.
-- A value that converts has gone through all its type's steps, once each and in order, each step
-  taking the last one's result. A union uses the first of its substeps that takes the value's kind.
-- A step that checks a value's kind passes just the values that fit one of its kinds, unchanged.
-- A list that converts has had its items converted once each, from first to last. Each result is in
-  its item's place.
-- A record that converts has had its members converted once each, in the order that its steps list
-  them, and no required one is missing. The result has just those members, in that order, and a
-  member's default is used exactly when it's missing.
-- Converting `null` to a record gives the same result, or the same failure, as converting `{}`.
+- **What the proofs take as given.** That is how drafts and calls are read, the kinds of each type
+  and value, which interfaces descend from which, which operation a call names, which steps each
+  type gets, that a record's members have different names, and that every overload and union
+  reaches the proved code as it was declared.
+- **The other rules.** These include what booleans, numbers, strings and enums convert to, which
+  failure inside an argument is reported, that a value is refused only when a step refuses it, that
+  no group has an overload to spare, the checks on names, parents and defaults, and the limits on
+  depth.
+- **All that's printed,** and the exit codes. One test follows the printed English as an implementer
+  would, and has to get the step numbers and values that `run` shows.
 
-Only tested:
-- How an argument fails. Its conversion stops at the first item or member that fails, and that's the
-  failure reported. The proofs show that one pass over a list or a record stops there. They don't
-  show that the failure reaches the caller unchanged, that nothing is converted again on the way, or
-  that a value is refused only when one of its steps refuses it.
-- That a record with two members of one name is refused, even if one is inherited. The proof about a
-  record's result assumes that.
-- Which interfaces descend from which. The proofs take that from a numbering (src/hierarchy.stet),
-  which is compared with following the parents, for every way that six interfaces can inherit and
-  for larger generated families.
-- Which interface's operation a call runs, and that a record with a parent gets the steps and the
-  results of one whose members are written out.
-- That the proved code is given each overload as it was declared: its place among the others, which
-  parameters are required, and their types and defaults.
-- The kinds of each type and value, and that every operation is checked for clashes. Which generated
-  drafts are accepted, and where generated calls go, is compared with a model.
-- That every group is printed, with the right signatures, and that none has an overload to spare.
-  Both are compared with models that try every set of overloads.
-- Which steps each type gets. That includes that a record's steps take `null` and follow its
-  declared order, and which member of a union gets each kind of value, such as `null`.
-- What the steps for booleans, numbers, strings and enums do, and so which values convert to those,
-  and to what.
-- The checks on names, parents and defaults, that every union is checked, the limits on depth, and
-  the exit codes. Which defaults are accepted is compared with converting each in full, and which
-  are too deep with a model. That a default with `null` in a record's place is rejected is tested by
-  examples.
-- That the printed steps are the ones that run, and that `run` shows what they did. A test follows
-  the printed English on generated drafts and calls, and compares its step numbers and values with
-  those from `run`. It reads and spells numbers by the printed rules, and finds ancestors by the
-  printed parents.
-- Size: a list of a million items takes about a second. So do 10,000 overloads of one operation,
-  even if thousands of them clash, and whether or not their interfaces have children. Each further
-  argument count that they take can add as much again, so clashes at ten counts take nine seconds.
-  2,000 interfaces under one root, with ten overloads each, take a tenth of a second. If every
-  overload has a default that's endless or nests too deeply, they're rejected in 0.3 seconds with
-  records of 30 members, and in half a second with 250.
+## Sizes and times
+
+These times were measured on inputs far larger than a real draft, and a busy machine can double
+them. The scripts in test/ run inputs of these sizes.
+
+| Input | Time |
+|-|-|
+| A call with a list of a million items | 1 s |
+| 2,000 interfaces under one root, with ten overloads each | 0.1 s |
+| The same, rejected because every overload has a default that's endless or too deep | 0.3 s with records of 30 members, and 0.5 s with 250 |
+| 10,000 overloads of one operation, even with thousands of clashes among interfaces that have children | 1 s |
+
+Each further argument count that those 10,000 overloads take can add as much again, so clashes at
+ten counts take about 9 s.
