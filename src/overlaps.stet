@@ -166,7 +166,8 @@ pub fn Search.new(lineup: Lineup, members: [Size]) -> Search {
   Search { lineup, members, firsts: List.filled(lineup.keys.size, lineup.options.size) }
 }
 
-// Finds the next member that overlaps an earlier one.
+// Finds the next member that overlaps an earlier one. Large clash reports spend much of their time
+// in this loop, so its two steps are inline.
 pub fn Search.next(edit self) -> Overlap? {
   claim identical(@lineup, old @lineup) and @members == old @members
   claim if result is none {
@@ -189,7 +190,7 @@ pub fn Search.next(edit self) -> Overlap? {
 
 // Compares the current member with those before it. Of its kinds, the first that overlaps any is
 // paired with the first member that it overlaps.
-fn Search.look_back(self) -> Overlap? {
+inline fn Search.look_back(self) -> Overlap? {
   proved require @current < @members.size
   claim if result is none { is_clear(@lineup.options, @members, @current) }
   claim if result is some(overlap) {
@@ -215,7 +216,7 @@ fn Search.look_back(self) -> Overlap? {
   none
 }
 
-fn Search.advance(edit self) {
+inline fn Search.advance(edit self) {
   proved require @current < @members.size
   claim identical(@lineup, old @lineup)
     and @members == old @members
