@@ -148,8 +148,9 @@ draft that has been read, and none rules out a crash or a hang. These things are
   groups have at least two overloads of every clash, and taking out the last of each leaves none.
 - **Arguments.** They're converted only for the chosen overload, once each and from left to right,
   stopping at the first failure. A default is used exactly when the value is missing.
-- **Values.** A value that converts has been through its type's steps once each, in order. Its items
-  or members have been converted once each, in order. `null` converts to a record just as `{}` does.
+- **Values.** A value that converts has been through its type's steps once each, in order. A list's
+  items, and the members that a record keeps, have been converted once each, in order. `null`
+  converts to a record just as `{}` does.
 
 Everything else is only tested, much of it against separate models on generated drafts:
 
